@@ -1,0 +1,29 @@
+# Notes
+
+## Open questions
+SPEC.md leaves these open. Each has the answer that the program uses today.
+
+1. **What does the share of traffic that must survive do?** It raises the fallback's threshold, since
+   more traffic needs a denser modulation. The fallback's margin is taken to be quoted at QPSK, which
+   carries a fifth of the traffic, and each further tenth costs 3 dB, up to all of it at 1024-QAM.
+   Real radios differ. The share never weights the seconds: a hop is either up or down.
+2. **How does a fade on one band relate to the other, and to a hop's length?** Sample depths are in
+   dB per km at 80 GHz. The same rain is taken to fall on the whole hop and on both bands, which
+   overstates the fades of long hops. The fallback's fade follows from the ITU-R P.838-3 power laws
+   for vertical polarization. Their coefficients were entered without the Recommendation to hand, so
+   check the table in src/bands.stet against it.
+3. **What is a sample event?** One fade, listed once, and taken to hold its depth for all of its
+   duration. It isn't one row for each level that the fade crossed.
+4. **Should samples under ten seconds shape the fit?** They're left out. In the fit they would widen
+   the distribution, and so a short fade could add to unavailability.
+5. **Is "bring it within budget" about the hop or the route?** The route, when the worst hop can do
+   that alone. Otherwise the margin brings that hop down to an equal share of the budget.
+
+## Rules that must always hold
+1. A fade shorter than ten seconds never adds to unavailability, however deep it is.
+2. A hop is unavailable only while both bands are below their thresholds at once.
+3. A route's total is never below that of its worst hop, and never above the sum of its hops.
+4. No hop's total is negative, and none is more than the seconds in a year.
+5. More margin never makes a hop look worse.
+6. The margin that I'm told to build does meet the budget, and no smaller one would.
+7. No figure rests on duration shares that are outside zero to one, or that rise with duration.
