@@ -2,7 +2,8 @@
 // fade_durations.py is the model itself.
 
 // A fade's depth at 80 GHz, in dB for each km of path. The heaviest rain is far below the limit.
-pub type Depth = Decimal(1) where 0 <= it <= 1000
+pub type Depth = DbPerKm where 0 <= it <= 1000
+pub type DbPerKm = Decimal(1)
 
 pub data Event { depth: Depth, seconds: F64 }
 

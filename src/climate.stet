@@ -1,0 +1,96 @@
+// Turns sample fade events into the time that each rain region spends in long fades of each depth.
+import json { Json }
+import ./fade_model { Depth, FadeModel }
+import ./year { Micros, micros_in_year, seconds_in_year }
+
+// A fade has to last this many seconds to count as unavailability.
+const long_fade_seconds = 10.0
+
+// The file of sample events.
+pub data Samples is Json { regions: Map<Text, Region> }
+pub data Region is Json { years: Years, events: List<Event> }
+pub data Event is Json { depth_db_per_km: MeasuredDepth, duration_s: MeasuredSeconds }
+
+pub type Years = F64 where 0.0 < it <= F64.max_value(), "must be above 0"
+pub type MeasuredDepth = F64 where 0.0 <= it <= 1000.0, "must be 0 to 1000"
+pub type MeasuredSeconds = F64 where 0.0 <= it <= F64(seconds_in_year), "must be 0 to a year"
+
+// The time expected each year in fades of one depth that last ten seconds or longer.
+pub data Rain { depth: Depth, yearly: Micros }
+
+// Each region's rain, shallowest first.
+pub type Climate = Map<Text, List<Rain>>
+
+// Fits the model once, and asks it about every depth in every region.
+pub fn of(samples: Samples) -> Climate {
+  // The model is never given a fade that's shorter than ten seconds.
+  claim before FadeModel.fit(given) {
+    every sample in given {
+      every event in sample.events { event.seconds >= 10.0 }
+    }
+  }
+
+  tables = FadeModel.fit(samples.regions.map((name, region) => long_fade_sample(name, region)))
+  var climate = Climate()
+  for name, _ in samples.regions {
+    climate[name] = tables.depths(name).map(depth => {
+      Rain { depth, yearly: yearly_time(tables.fades(name, depth, asked_durations)) }
+    })
+  }
+
+  climate
+}
+
+// Short fades are left out of the fit, and not only out of the total. They would widen the fitted
+// distribution, and so add to its long fades.
+fn long_fade_sample(name: Str, region: Region) -> fade_model.Sample {
+  claim every event in result.events { event.seconds >= 10.0 }
+  claim result.events.size == region.events.count(event => event.duration_s >= 10.0)
+
+  events = region.events.filter(event => event.duration_s >= long_fade_seconds).map(event => {
+    fade_model.Event { depth: rounded_up(event.depth_db_per_km), seconds: event.duration_s }
+  })
+
+  fade_model.Sample { region: name, years: region.years, events }
+}
+
+// Fades whose depths round up to the same tenth of a dB per km share one fit.
+fn rounded_up(depth: MeasuredDepth) -> Depth {
+  fade_model.DbPerKm.from_float(depth, :up) else panic("a depth is at most 1000")
+}
+
+// The lengths that a fade can be counted as, in seconds. A fade is rounded up to the next one.
+const counted_lengths: List<F64> = three_digit_lengths() + tail_lengths()
+
+// Each number with three significant digits, from ten seconds until a year is covered.
+fn three_digit_lengths() -> List<F64> {
+  var lengths = List<F64>(), tenths = 100, step = 1
+  loop {
+    lengths.push(F64(tenths) / 10.0)
+    if tenths >= seconds_in_year * 10 { return lengths }
+    if tenths == 1000 * step { step *= 10 }
+    tenths += step
+  }
+}
+
+// A wide fit puts some of its sample's time in very rare fades of over a year. Stopping at a year
+// would lose that time, so the lengths go on doubling until the widest fit has next to none left.
+fn tail_lengths() -> List<F64> { List.filled_by(80, i => F64(seconds_in_year).ldexp(i + 1)) }
+
+// A fade counts for at least `counted_lengths[i]` if it outlasts `asked_durations[i]`. The first is
+// just under ten seconds, so that a fade of exactly ten counts, and no shorter one does.
+const asked_durations: List<F64> =
+  [long_fade_seconds.nextafter(0.0)] + counted_lengths[..counted_lengths.size - 1]
+
+// `fades` is the model's answer for `asked_durations`.
+fn yearly_time(fades: fade_model.Fades) -> Micros {
+  var mean_seconds = 0.0, previous = 0.0
+  for i, length in counted_lengths {
+    mean_seconds += fades.shares[i] * (length - previous)
+    previous = length
+  }
+
+  // Samples can add up to more than the years that they span, but a year holds only so much.
+  micros = min(fades.per_year * mean_seconds * 1e6, F64(micros_in_year))
+  micros.round().to_int(0, micros_in_year) else panic("the model's rate and shares aren't negative")
+}
