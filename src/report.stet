@@ -1,0 +1,49 @@
+// Words an assessment for the planner.
+import printf
+import unicode
+import ./budget { Assessment }
+import ./route { Route }
+import ./year { Seconds }
+
+pub fn text(route: Route, assessment: Assessment) -> Text {
+  hop_table(route, assessment) + "\n" + verdict(route, assessment)
+}
+
+fn hop_table(route: Route, assessment: Assessment) -> Text {
+  var rows = List<List<Text>>()
+  rows.push(["Hop", "Name", "Region", "km", "Down s/year", "Of budget"])
+  for i, hop in route.hops {
+    seconds = assessment.hops[i]
+    length = hop.length_km.text().without_trailing_zeros()
+    share = share_of(route.budget_s, seconds)
+    rows.push(["{i + 1}", hop.name, hop.region, length, "{seconds}", share])
+  }
+
+  rows.push(["", "Route", "", "", "{assessment.total}", share_of(route.budget_s, assessment.total)])
+  unicode.format_table(rows, [:right, :left, :left, :right, :right, :right])
+}
+
+type Percent = Decimal(1)
+
+// This rounds up, so that a route that's over budget never shows as 100.0%.
+fn share_of(budget: Seconds, spent: Seconds) -> Text {
+  percent = Percent.from_ratio(spent.units * 100, budget.units, :up) else return "-"
+  "{percent}%"
+}
+
+fn verdict(route: Route, assessment: Assessment) -> Text {
+  budget = route.budget_s
+  total = assessment.total
+  var lines = if total <= budget {
+    "The route is within its budget of {budget} s a year, with {budget - total} s to spare.\n"
+  } else {
+    "The route is over its budget of {budget} s a year by {total - budget} s.\n"
+  }
+
+  if total > 0 {
+    name = printf.replace_control_chars(route.hops[assessment.worst].name)
+    lines.add("Hop {assessment.worst + 1} ({name}) spends the most.\n")
+  }
+
+  lines
+}
