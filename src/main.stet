@@ -32,7 +32,7 @@ fn run(options: Options) -> Bool {
     fail Failure.bad_input("{options.samples} has no region {e.region}, which hop {e.hop} is in")
   }
 
-  assessment = budget.assess(exposures)
+  assessment = budget.assess(exposures, planned.budget_s)
   io.write_stdout(report.text(planned, assessment)) catch e {
     fail Failure.lost_output("the report is incomplete: {e}")
   }

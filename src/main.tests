@@ -63,6 +63,47 @@ test "the budget may be spent exactly, but no more" with scenarios {
   })
 }
 
+test "a route over its budget is told what margin would mend it" with scenarios {
+  with_tool(() => {
+    stdout = """
+      Hop  Name   Region   km  Down s/year  Of budget
+        1  Ridge  K         2        15.00      30.0%
+        2  Mill   K       2.5        75.00     150.0%
+           Route                     90.00     180.0%
+
+      The route is over its budget of 50.00 s a year by 40.00 s.
+      Hop 2 (Mill) spends the most.
+      To bring the route within budget, cut this hop to 35.00 s. Either will do:
+        an E-band margin of 50.00 dB (now 30.00 dB)
+        a fallback margin of 14.57 dB (now 12.00 dB)
+
+      """
+    route_json = with_budget("50")
+    expect run_on(route_json) == CommandResult { exit_code: 1, stdout }
+
+    // Mill is the hop whose fallback carries 0.4 of the traffic.
+    now = `30, "fallback_margin_db": 12, "fallback_share": 0.4`
+    expect run_on(route_json.replace(now, now.replace("30", "50"))).exit_code == 0
+    expect run_on(route_json.replace(now, now.replace("30", "49.99"))).exit_code == 1
+    expect run_on(route_json.replace(now, now.replace("12", "14.57"))).exit_code == 0
+    expect run_on(route_json.replace(now, now.replace("12", "14.56"))).exit_code == 1
+  })
+}
+
+test "when one hop can't mend the route, it's given an equal share" with scenarios {
+  with_tool(() => {
+    expect run_on(with_budget("15")).stdout.contains("within budget, cut this hop to 0.00 s.")
+    expect run_on(with_budget("14.99")).stdout.ends_with("""
+      Hop 2 (Mill) spends the most.
+      No margin on it is enough, since the other hops alone are over budget.
+      Start by cutting it to an equal share of the budget, 7.49 s. Either will do:
+        an E-band margin of 75.00 dB (now 30.00 dB)
+        a fallback margin of 21.65 dB (now 12.00 dB)
+
+      """)
+  })
+}
+
 test "a route that's never down meets a budget of zero, and has no worst hop" with scenarios {
   with_tool(() => {
     ran = run_on(with_budget("0").replace(`"K"`, `"dry"`))

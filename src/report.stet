@@ -1,8 +1,8 @@
 // Words an assessment for the planner.
 import printf
 import unicode
-import ./budget { Assessment }
-import ./route { Route }
+import ./budget { Assessment, Remedy }
+import ./route { Hop, Route }
 import ./year { Seconds }
 
 pub fn text(route: Route, assessment: Assessment) -> Text {
@@ -40,10 +40,27 @@ fn verdict(route: Route, assessment: Assessment) -> Text {
     "The route is over its budget of {budget} s a year by {total - budget} s.\n"
   }
 
+  worst = route.hops[assessment.worst]
   if total > 0 {
-    name = printf.replace_control_chars(route.hops[assessment.worst].name)
+    name = printf.replace_control_chars(worst.name)
     lines.add("Hop {assessment.worst + 1} ({name}) spends the most.\n")
   }
 
+  if assessment.remedy is some(remedy) { lines.add(advice(worst, remedy)) }
   lines
+}
+
+fn advice(hop: Hop, remedy: Remedy) -> Text {
+  aim = match remedy.aim {
+    :whole_route => "To bring the route within budget, cut this hop to {remedy.allowance} s"
+    :equal_share => "No margin on it is enough, since the other hops alone are over budget.\n"
+      + "Start by cutting it to an equal share of the budget, {remedy.allowance} s"
+  }
+
+  """
+    {aim}. Either will do:
+      an E-band margin of {remedy.margins.eband} dB (now {hop.eband_margin_db} dB)
+      a fallback margin of {remedy.margins.fallback} dB (now {hop.fallback_margin_db} dB)
+
+    """
 }
