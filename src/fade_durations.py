@@ -1,6 +1,7 @@
 """A log-normal model of how long rain fades last, fitted for each region and depth."""
-import math
+from bisect import bisect_left
 from collections import defaultdict
+from math import erfc, log, sqrt
 from statistics import fmean
 
 
@@ -10,24 +11,25 @@ class DurationFit:
     def __init__(self, durations, years):
         self.per_year = len(durations) / years
         self.shortest = min(durations)
-        self.mu = fmean(math.log(duration) for duration in durations)
+        self.mu = fmean(log(duration) for duration in durations)
 
         # Sigma is chosen so that the fit's mean is the samples' mean, since outage is a total of
         # time. The spread of the logarithms would put it several times too high for two or three
         # unlike samples, which is all that there are of the deepest fades. Rounding can leave the
         # variance just below zero when the samples are nearly equal.
-        variance = 2 * (math.log(fmean(durations)) - self.mu)
+        variance = 2 * (log(fmean(durations)) - self.mu)
         is_spread = variance > 0 and max(durations) > self.shortest
-        self.sigma = math.sqrt(variance) if is_spread else 0.0
+        self.sigma = sqrt(variance) if is_spread else 0.0
 
-    def share_longer_than(self, seconds):
-        """The share of these fades that last longer than `seconds`."""
+    def shares_longer_than(self, durations):
+        """For each of `durations`, shortest first, the share of these fades that last longer."""
         # A sample may have been cut off at a least duration, so no fade is predicted below it.
-        if seconds < self.shortest:
-            return 1.0
+        below = bisect_left(durations, self.shortest)
+        rest = durations[below:]
         if self.sigma == 0:
-            return 0.0
-        return math.erfc((math.log(seconds) - self.mu) / (self.sigma * math.sqrt(2))) / 2
+            return [1.0] * below + [0.0] * len(rest)
+        mu, width = self.mu, self.sigma * sqrt(2)
+        return [1.0] * below + [0.5 * erfc((log(seconds) - mu) / width) for seconds in rest]
 
 
 class FadeDurationModel:

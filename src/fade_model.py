@@ -12,7 +12,7 @@ class Tables:
 
     def fades(self, region, depth, durations):
         fitted = self._model.durations(region, depth)
-        return Fades(fitted.per_year, [fitted.share_longer_than(seconds) for seconds in durations])
+        return Fades(fitted.per_year, fitted.shares_longer_than(durations))
 
 
 def fit(samples):

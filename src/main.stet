@@ -27,7 +27,11 @@ fn read<T: Json + Owned>(file: cli.File) -> T {
 // Returns whether the route is within its budget.
 fn run(options: Options) -> Bool {
   planned = read<Route>(options.route)
-  rain = climate.of(read<Samples>(options.samples))
+  var samples = read<Samples>(options.samples)
+
+  // Asking the model about a region takes most of a run's time, so only the route's are kept.
+  samples.regions.retain((name, _) => planned.hops.any(hop => hop.region == name))
+  rain = climate.of(samples)
   exposures = planned.hops.map(hop => hop.exposure(rain)) catch UnknownRegion(e) {
     fail Failure.bad_input("{options.samples} has no region {e.region}, which hop {e.hop} is in")
   }
