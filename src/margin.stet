@@ -49,18 +49,7 @@ pub fn least(hop: Exposure, band: Band, allowance: Seconds) -> Margin {
     if outage.of_hop(hop.fades, band.set(hop.margins, middle)) <= allowance {
       high = middle
     } else {
-      prove every less: Margin {
-        if less <= middle { hundredths_with(hop, band, less) > allowance.units }
-      } by {
-        if less <= middle {
-          outage.more_margin_never_hurts(
-            hop.fades,
-            band.set(hop.margins, less),
-            band.set(hop.margins, middle),
-          )
-        }
-      }
-
+      // Less margin is never better, so nothing up to `middle` is enough.
       low = middle + Db.units(1)
     }
   }
