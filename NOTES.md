@@ -27,3 +27,21 @@ SPEC.md leaves these open. Each has the answer that the program uses today.
 5. More margin never makes a hop look worse.
 6. The margin that I'm told to build does meet the budget, and no smaller one would.
 7. No figure rests on duration shares that are outside zero to one, or that rise with duration.
+
+## Other rules
+- A year is 365 days. A total that would be more is reported as one year.
+- Hops are taken never to be down at the same time, which is the worst case for a route.
+- A fade of exactly ten seconds counts. A fade exactly as deep as the margin leaves the band up. A
+  total exactly equal to the budget is within it.
+- A fallback whose margin doesn't cover its share of the traffic is down in every fade.
+- Sample depths are rounded up to 0.1 dB/km, and each such depth has its own fit. Fitted durations
+  are rounded up to three significant digits, and totals to the nearest 0.01 s.
+- A fit keeps its samples' mean and geometric mean, and predicts no fade shorter than their shortest.
+  So a total is at least the time that was measured: about 1% more for a large log-normal sample,
+  and up to 17% more for a lopsided one.
+- If hops tie for worst, the first is named. If no hop is ever down, none is.
+- A hop in a region that the samples don't list is refused. A region with no events has no outage.
+- Unknown or repeated JSON fields are refused. So are negative numbers, a route with no hops, and
+  values that no real path has: a hop over 1000 km, a fade over 1000 dB/km, or a fade or a budget
+  over a year.
+- Budgets and margins may have two decimal places, lengths three and shares six.
