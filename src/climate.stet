@@ -1,6 +1,6 @@
 // Turns sample fade events into the time that each rain region spends in long fades of each depth.
 import json { Json }
-import ./fade_model { Depth, FadeModel }
+import ./fade_model { Depth, FadeModel, Tables }
 import ./year { Micros, micros_in_year, seconds_in_year }
 
 // A fade has to last this many seconds to count as unavailability.
@@ -30,15 +30,40 @@ pub fn of(samples: Samples) -> Climate {
     }
   }
 
-  tables = FadeModel.fit(samples.regions.map((name, region) => long_fade_sample(name, region)))
+  long_fades = samples.regions.map((name, region) => long_fade_sample(name, region))
+  tables = FadeModel.fit(long_fades)
   var climate = Climate()
-  for name, _ in samples.regions {
-    climate[name] = tables.depths(name).map(depth => {
-      Rain { depth, yearly: yearly_time(tables.fades(name, depth, asked_durations)) }
-    })
+  for sample in long_fades { climate[sample.region] = rain_in(sample, tables) }
+  climate
+}
+
+// `tables` have been fitted to this sample.
+fn rain_in(sample: fade_model.Sample, tables: Tables) -> List<Rain> {
+  // Each of the sample's depths is counted once, and no other is.
+  claim every i in 1..result.size { result[i - 1].depth < result[i].depth }
+  claim every event in sample.events { result.any(rain => rain.depth == event.depth) }
+  claim every rain in result { sample.events.any(event => event.depth == rain.depth) }
+
+  // A guarded claim can't see the sample, so it wouldn't notice that a depth had been dropped.
+  depths = tables.depths(sample.region)
+  sampled = sample.events.map(event => event.depth)
+  if Set.of(depths) != Set.of(sampled) { panic("the model's depths aren't those of its sample") }
+
+  prove every depth in depths { Set.of(depths).has(depth) }
+  prove every depth in sampled { Set.of(sampled).has(depth) }
+  prove every depth in depths { sampled.has(depth) }
+  prove every depth in sampled { depths.has(depth) }
+
+  var rains = List<Rain>()
+  for at, depth in depths {
+    invariant rains.size == at and every i in 0..at { rains[i].depth == depths[i] }
+
+    fades = tables.fades(sample.region, depth, asked_durations)
+    rains.push(Rain { depth, yearly: yearly_time(fades) })
   }
 
-  climate
+  prove every i, depth in depths { rains[i].depth == depth }
+  rains
 }
 
 // Short fades are left out of the fit, and not only out of the total. They would widen the fitted

@@ -19,8 +19,9 @@ pub foreign type Tables
 pub port FadeModel {
   fit(samples: [Sample]) -> Tables
 
-  // The depths that have a fit in this region, shallowest first.
+  // The depths that have a fit in this region, each once and shallowest first.
   Tables.depths(self, region: Str) readonly -> List<Depth>
+    guarded claim every i in 1..result.size { result[i - 1] < result[i] }
 
   // `durations` are in seconds, shortest first.
   Tables.fades(self, region: Str, depth: Depth, durations: [F64]) readonly -> Fades

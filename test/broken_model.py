@@ -19,6 +19,10 @@ SoundModel = FadeDurationModel
 
 
 class FadeDurationModel(SoundModel):
+    def depths(self, region):
+        depths = super().depths(region)
+        return {depths} if region == "L" else depths
+
     def durations(self, region, depth):
         fit = super().durations(region, depth)
         if (region, depth) != ("L", 30):
@@ -34,6 +38,7 @@ class FadeDurationModel(SoundModel):
 
 # What stops the run has to be the program's check, and not a crash in Python.
 GUARD = "Ensures at src/fade_model.stet"
+WRONG_DEPTHS = "the model's depths aren't those of its sample"
 
 shutil.copy(os.environ["PROGRAM"], "main")
 shutil.copytree(os.environ["PROGRAM"] + ".foreign", "main.foreign", symlinks=True)
@@ -49,9 +54,10 @@ Path("samples.json").write_text(json.dumps({"regions": regions}))
 Path("route.json").write_text(json.dumps({"budget_s": 1000, "hops": hops}))
 
 
-def run_with(per_year="per_year", shares="shares"):
+def run_with(depths="depths", per_year="per_year", shares="shares"):
     """Runs the program with these expressions in place of the model's own answers."""
-    model.write_text(sound_source + FAULTY_MODEL.format(per_year=per_year, shares=shares))
+    faults = FAULTY_MODEL.format(depths=depths, per_year=per_year, shares=shares)
+    model.write_text(sound_source + faults)
     return subprocess.run(["./main", "route.json", "samples.json"], capture_output=True, text=True)
 
 
@@ -78,3 +84,17 @@ expect_stop(GUARD, shares="shares[:-1]")
 expect_stop(GUARD, shares="shares + [0.0]")
 expect_stop(GUARD, per_year="-1.0")
 expect_stop(GUARD, per_year="float('nan')")
+
+# A depth that's given twice would double its time, and one that's dropped would lose it.
+for depths in ["depths + depths[-1:]", "depths + depths[:1]", "depths[::-1]"]:
+    expect_stop(GUARD, depths=depths)
+
+for depths in [
+    "[]",
+    "depths[1:]",
+    "depths[::2]",
+    "depths[:-1]",
+    "depths + [depths[-1] + 1]",
+    "depths[:-1] + [depths[-1] + 1]",
+]:
+    expect_stop(WRONG_DEPTHS, depths=depths)
