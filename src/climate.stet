@@ -30,19 +30,67 @@ pub fn of(samples: Samples) -> Climate {
     }
   }
 
+  // Each region is fitted to its own long fades, all of them, over its own years.
+  claim before FadeModel.fit(given) {
+    given.size == samples.regions.size and every i, entry in samples.regions.entry_list() {
+      is_sample_of(given[i], entry.key, entry.value)
+    }
+  }
+
+  // Each region has its own rain, from what the model said about that region.
+  claim every name, _ in result { samples.regions.has(name) }
+  claim every name, region in samples.regions {
+    result.get(name) is some(rains) and has_depths_of(rains, long_fade_sample(name, region))
+  }
+
+  claim every name, rains in result {
+    every rain in rains { was_answered(name, rain) }
+  }
+
   long_fades = samples.regions.map((name, region) => long_fade_sample(name, region))
   tables = FadeModel.fit(long_fades)
   var climate = Climate()
-  for sample in long_fades { climate[sample.region] = rain_in(sample, tables) }
+  for sample in long_fades {
+    invariant every name, _ in climate { samples.regions.has(name) }
+
+    climate[sample.region] = rain_in(sample, tables)
+  }
+
   climate
+}
+
+spec fn is_sample_of(sample: fade_model.Sample, name: Str, region: Region) -> Bool {
+  long = region.events.filter(event => event.duration_s >= 10.0)
+  sample.region == name
+    and sample.years == region.years
+    and sample.events.size == long.size
+    and every i, event in long {
+      sample.events[i].seconds == event.duration_s
+        and fade_model.DbPerKm.from_float(event.depth_db_per_km, :up) == sample.events[i].depth
+    }
+}
+
+// Each of the sample's depths is there once, shallowest first, and no other is.
+spec fn has_depths_of(rains: [Rain], sample: fade_model.Sample) -> Bool {
+  (every i in 1..rains.size { rains[i - 1].depth < rains[i].depth })
+    and (every event in sample.events { rains.any(rain => rain.depth == event.depth) })
+    and (every rain in rains { sample.events.any(event => event.depth == rain.depth) })
+}
+
+// The rain's time was worked out from the model's answer for this region and that depth.
+spec fn was_answered(name: Str, rain: Rain) -> Bool {
+  any FadeModel.fades(_, region, depth, durations) returned fades {
+    region == name
+      and depth == rain.depth
+      and identical(durations, asked_durations[..])
+      and rain.yearly == yearly_time(fades)
+  }
 }
 
 // `tables` have been fitted to this sample.
 fn rain_in(sample: fade_model.Sample, tables: Tables) -> List<Rain> {
-  // Each of the sample's depths is counted once, and no other is.
-  claim every i in 1..result.size { result[i - 1].depth < result[i].depth }
-  claim every event in sample.events { result.any(rain => rain.depth == event.depth) }
-  claim every rain in result { sample.events.any(event => event.depth == rain.depth) }
+  claim has_depths_of(result, sample)
+  claim every rain in result { was_answered(sample.region, rain) }
 
   // A guarded claim can't see the sample, so it wouldn't notice that a depth had been dropped.
   depths = tables.depths(sample.region)
@@ -70,6 +118,7 @@ fn rain_in(sample: fade_model.Sample, tables: Tables) -> List<Rain> {
 // distribution, and so add to its long fades.
 fn long_fade_sample(name: Str, region: Region) -> fade_model.Sample {
   claim every event in result.events { event.seconds >= 10.0 }
+  claim is_sample_of(result, name, region)
   claim result.events.size == region.events.count(event => event.duration_s >= 10.0)
 
   events = region.events.filter(event => event.duration_s >= long_fade_seconds).map(event => {
