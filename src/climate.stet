@@ -148,8 +148,11 @@ fn three_digit_lengths() -> List<F64> {
 }
 
 // A wide fit puts some of its sample's time in very rare fades of over a year. Stopping at a year
-// would lose that time, so the lengths go on doubling until the widest fit has next to none left.
-fn tail_lengths() -> List<F64> { List.filled_by(80, i => F64(seconds_in_year).ldexp(i + 1)) }
+// would lose that time, so the lengths go on until the widest fit has next to none left. Each is a
+// quarter more than the last, since rounding up by a larger step adds more than NOTES.md's 17%.
+fn tail_lengths() -> List<F64> {
+  List.filled_by(250, i => F64(seconds_in_year) * F64(1.25).powi(i + 1))
+}
 
 // A fade counts for at least `counted_lengths[i]` if it outlasts `asked_durations[i]`. The first is
 // just under ten seconds, so that a fade of exactly ten counts, and no shorter one does.

@@ -61,6 +61,15 @@ test "a very wide fit loses none of its sample's time" {
   expect F64(rain.yearly) / 1e4 >= 50.0 + 3823.0 + longest
 }
 
+test "a very wide fit doesn't inflate its sample's time" {
+  (short_count, longest) = each((1, 30_000_000.0), (5, 259_200.0), (20, 604_800.0))
+  var events = List<(MeasuredDepth, MeasuredSeconds)>()
+  events.grow_by(short_count, (5.0, 10.0))
+  events.push((5.0, longest))
+  [rain] = rain_of(events, years: 100.0) else panic("there's one depth")
+  expect F64(rain.yearly) / 1e4 <= (10.0 * F64(short_count) + longest) * 1.17
+}
+
 // There are few depths, so that fades share a fit.
 type FewDepths = Int where 1 <= it <= 3
 type ShortMillis = Int where 0 <= it < 10_000
@@ -86,4 +95,23 @@ test "the fit stays near the time that was measured" (first: LongSeconds, rest: 
 
   // What the fit puts below the shortest sample is raised to it, which adds to a lopsided sample.
   expect measured - 0.001 <= F64(rain.yearly) / 1e4 <= measured * 1.17
+}
+
+// Fades last this many times ten seconds, so these span all of the lengths that a sample may have.
+type Doublings = Int where 0 <= it <= 21
+type Repeats = Int where 1 <= it <= 200
+
+test "the fit stays near the time that was measured, however unlike the fades are" (
+  first: Doublings,
+  rest: List<(Doublings, Repeats)>,
+) {
+  var events = List<(MeasuredDepth, MeasuredSeconds)>()
+  events.push((5.0, F64(10 << first)))
+  for (doublings, repeats) in rest { events.grow_by(repeats, (5.0, F64(10 << doublings))) }
+  measured = events.sum(event => event.1)
+
+  // Over as many years as there are fades, the time can't fill the year.
+  years = F64(events.size)
+  [rain] = rain_of(events, years) else panic("there's one depth")
+  expect measured / years - 1e-6 <= F64(rain.yearly) / 1e6 <= measured / years * 1.17
 }
