@@ -1,7 +1,7 @@
 // How much margin each of a hop's two bands needs to ride out rain of a given depth.
 import ./climate { Rain }
 import ./fade_model { Depth }
-import ./outage { Db, Fade, Margins }
+import ./outage { Db, Fade, Margin, Margins }
 
 // The limit is far beyond any line of sight.
 pub type Length = Decimal(3) where 0 < it <= 1000, "must be above 0 and at most 1000"
@@ -26,25 +26,48 @@ table power_law(fallback_ghz: Int) -> PowerLaw? {
   else => none
 }
 
+// The fade lasts as long as the rain, and each band needs what this link loses on that band.
+pub spec fn is_fade_in(fade: Fade, rain: Rain, link: Link) -> Bool {
+  // The E-band loses depth times length, which is exact in ten-thousandths of a dB.
+  eband_loss = rain.depth.units * link.length.units
+
+  // Each tenth of the traffic above a fifth, or part of one, costs the fallback 3 dB.
+  extra_tenths = (max(link.surviving_share.units - 200_000, 0) + 99_999) / 100_000
+  fallback_loss = fallback_fade(link.fallback_ghz, link.length, rain.depth)
+
+  fade.yearly == rain.yearly
+    and (fade.needs.eband.units - 1) * 100 < eband_loss <= fade.needs.eband.units * 100
+    and fade.needs.fallback.units == fallback_loss.units + 300 * extra_tenths
+}
+
 // The rain is taken to cover the whole hop. Fades are rounded up to the hundredths that margins are
 // given in, so a fade is above a margin exactly when it was before rounding.
 pub fn Link.fade_in(self, rain: Rain) -> Fade {
+  claim is_fade_in(result, rain, self)
+
+  // The rounding never takes down an E-band whose margin covers the rain, or spares any other.
+  claim every margin: Margin {
+    (result.needs.eband > margin) == (rain.depth.units * @length.units > margin.units * 100)
+  }
+
   needs = Margins {
-    eband: @eband_fade(rain.depth),
-    fallback: @fallback_fade(rain.depth) + modulation_cost(@surviving_share),
+    eband: eband_fade(@length, rain.depth),
+    fallback: fallback_fade(@fallback_ghz, @length, rain.depth) + modulation_cost(@surviving_share),
   }
 
   Fade { needs, yearly: rain.yearly }
 }
 
-fn Link.eband_fade(self, depth: Depth) -> Db {
-  Db.from_ratio(depth.units * @length.units, 10_000, :up) else panic("both are at most 1000")
+fn eband_fade(length: Length, depth: Depth) -> Db {
+  Db.from_ratio(depth.units * length.units, 10_000, :up) else panic("both are at most 1000")
 }
 
-fn Link.fallback_fade(self, depth: Depth) -> Db {
-  law = power_law(@fallback_ghz) else panic("the band was checked as it was read")
+// The claims take this as given, so it's only tested. It isn't given the link, so that they still
+// say which band and length it's asked about.
+fn fallback_fade(ghz: FallbackGhz, length: Length, depth: Depth) -> Db {
+  law = power_law(ghz) else panic("the band was checked as it was read")
   rain_rate = (F64(depth) / eband_law.k).pow(1.0 / eband_law.alpha)
-  fade = law.k * rain_rate.pow(law.alpha) * F64(@length)
+  fade = law.k * rain_rate.pow(law.alpha) * F64(length)
   Db.from_float(fade, :up) else panic("the depth and the length are at most 1000")
 }
 

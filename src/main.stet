@@ -32,7 +32,7 @@ fn run(options: Options) -> Bool {
   // Asking the model about a region takes most of a run's time, so only the route's are kept.
   samples.regions.retain((name, _) => planned.hops.any(hop => hop.region == name))
   rain = climate.of(samples)
-  exposures = planned.hops.map(hop => hop.exposure(rain)) catch UnknownRegion(e) {
+  exposures = planned.exposures(rain) catch UnknownRegion(e) {
     fail Failure.bad_input("{options.samples} has no region {e.region}, which hop {e.hop} is in")
   }
 
