@@ -7,9 +7,12 @@ import ./year { Seconds }
 pub data Assessment {
   hops: List<Seconds>,
   total: Seconds,
-  worst: Size,      // The position of the hop that spends most, or of the first if several tie.
-  remedy: Remedy?,  // This is none if the route is within its budget.
+  worst: Size,  // The position of the hop that spends most, or of the first if several tie.
+  verdict: Verdict,
 }
+
+// The report and the exit code both follow this, and don't compare the total with the budget again.
+pub type Verdict = within(spare: Seconds) | over(excess: Seconds, remedy: Remedy)
 
 // Either one of `margins` brings the worst hop down to `allowance`, with its other band unchanged.
 pub data Remedy { aim: Aim, allowance: Seconds, margins: Margins }
@@ -29,12 +32,18 @@ pub fn assess(hops: [Exposure], budget: Seconds) -> Assessment {
   claim result.total == outage.of_route(result.hops)
   claim result.worst < hops.size
   claim every seconds in result.hops { seconds <= result.hops[result.worst] }
+  claim every i in 0..result.worst { result.hops[i] < result.hops[result.worst] }
 
   // The total is never below the worst hop's, and never above the sum of the hops.
   claim result.hops[result.worst].units <= result.total.units <= result.hops.sum(hop => hop.units)
 
-  claim (result.remedy is none) == (result.total <= budget)
-  claim if result.remedy is some(remedy) {
+  claim (result.verdict is :within(_)) == (result.total <= budget)
+  claim match result.verdict {
+    :within(spare) => result.total + spare == budget
+    :over(excess, _) => result.total == budget + excess
+  }
+
+  claim if result.verdict is :over(_, remedy) {
     others = result.hops.sum(hop => hop.units) - result.hops[result.worst].units
     is_right(remedy, hops[result.worst], others, hops.size, budget)
   }
@@ -43,12 +52,12 @@ pub fn assess(hops: [Exposure], budget: Seconds) -> Assessment {
   worst = outages.find_max_by(seconds => seconds) else panic("there's a hop")
   total = outage.of_route(outages)
   if total <= budget {
-    return Assessment { hops: outages, total, worst, remedy: none }
+    return Assessment { hops: outages, total, worst, verdict: :within(budget - total) }
   }
 
   others = outages.sum(seconds => seconds.units) - outages[worst].units
   remedy = remedy_for(hops[worst], others, hops.size, budget)
-  Assessment { hops: outages, total, worst, remedy }
+  Assessment { hops: outages, total, worst, verdict: :over(total - budget, remedy) }
 }
 
 // `others` is the other hops' unavailability, in hundredths of a second.

@@ -12,8 +12,8 @@ test "a route that fills the year is still told the truth about its other hops" 
   hops = List.filled(3, hop_down_for(20_000_000))
   assessment = assess(hops, 31_535_999)
   expect assessment.total == 31_536_000
-  expect assessment.remedy?.aim == :equal_share
-  expect assess(hops, 31_536_000).remedy is none
+  expect assessment.verdict is :over(_, remedy) and remedy.aim == :equal_share
+  expect assess(hops, 31_536_000).verdict == :within(0)
 }
 
 // There are few values, so that fades and margins often tie.
@@ -39,7 +39,7 @@ test "following the advice meets the budget, after mending each hop at most once
   budget = Seconds.units(Int(seconds) * 100)
   for _ in 0..hops.size {
     assessment = assess(hops, budget)
-    remedy = assessment.remedy else break
+    :over(_, remedy) = assessment.verdict else break
     edit margins = hops[assessment.worst].margins
     expect remedy.margins.eband > margins.eband and remedy.margins.fallback > margins.fallback
     match band {

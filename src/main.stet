@@ -4,7 +4,7 @@
 import cli
 import io
 import json { Json }
-import ./budget
+import ./budget { Verdict }
 import ./climate { Samples }
 import ./report
 import ./route { Route, UnknownRegion }
@@ -24,8 +24,7 @@ fn read<T: Json + Owned>(file: cli.File) -> T {
   json.decode_strict<T>(bytes) catch e { fail Failure.bad_input("{file}: {e}") }
 }
 
-// Returns whether the route is within its budget.
-fn run(options: Options) -> Bool {
+fn run(options: Options) -> Verdict {
   planned = read<Route>(options.route)
   var samples = read<Samples>(options.samples)
 
@@ -41,17 +40,29 @@ fn run(options: Options) -> Bool {
     fail Failure.lost_output("the report is incomplete: {e}")
   }
 
-  assessment.total <= planned.budget_s
+  assessment.verdict
 }
 
 fn main() -> u8 {
+  // Once the report is written, the exit code is 0 if the total is within the budget and 1 if not.
+  claim budget.assess.calls.size <= 1
+  claim not io.write_stdout returned _ or any budget.assess(_, allowed) returned assessment {
+    result == if assessment.total <= allowed { 0 } else { 1 }
+  }
+
+  // A route that wasn't assessed and reported is never said to be within its budget, or over it.
+  claim if result <= 1 { cli.read<Options> failed _ or io.write_stdout returned _ }
+
   options = cli.read<Options>("outage-budget") catch e { return cli.report(e) }
-  is_within_budget = run(options) catch failure {
+  verdict = run(options) catch failure {
     return match failure {
       :bad_input(message) => io.report(2, "outage-budget: {message}")
       :lost_output(message) => io.report(3, "outage-budget: {message}")
     }
   }
 
-  if is_within_budget { 0 } else { 1 }
+  match verdict {
+    :within(_) => 0
+    :over(_, _) => 1
+  }
 }

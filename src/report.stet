@@ -1,12 +1,20 @@
 // Words an assessment for the planner.
 import printf
 import unicode
-import ./budget { Assessment, Remedy }
+import ./budget { Assessment, Remedy, Verdict }
 import ./route { Hop, Route }
 import ./year { Seconds }
 
 pub fn text(route: Route, assessment: Assessment) -> Text {
-  hop_table(route, assessment) + "\n" + verdict(route, assessment)
+  // The verdict comes straight after the table.
+  claim result.starts_with(
+    hop_table(route, assessment) + "\n" + verdict_line(assessment.verdict, route.budget_s)
+  )
+
+  hop_table(route, assessment)
+    + "\n"
+    + verdict_line(assessment.verdict, route.budget_s)
+    + worst_hop_lines(route, assessment)
 }
 
 fn hop_table(route: Route, assessment: Assessment) -> Text {
@@ -25,28 +33,41 @@ fn hop_table(route: Route, assessment: Assessment) -> Text {
 
 type Percent = Decimal(1)
 
-// This rounds up, so that a route that's over budget never shows as 100.0%.
 fn share_of(budget: Seconds, spent: Seconds) -> Text {
-  percent = Percent.from_ratio(spent.units * 100, budget.units, :up) else return "-"
+  percent = percent_of(budget, spent) else return "-"
   "{percent}%"
 }
 
-fn verdict(route: Route, assessment: Assessment) -> Text {
-  budget = route.budget_s
-  total = assessment.total
-  var lines = if total <= budget {
-    "The route is within its budget of {budget} s a year, with {budget - total} s to spare.\n"
-  } else {
-    "The route is over its budget of {budget} s a year by {total - budget} s.\n"
+// This rounds up, so that a route that's over budget never shows as 100.0%.
+fn percent_of(budget: Seconds, spent: Seconds) -> Percent? {
+  claim (result is none) == (budget == 0)
+  claim if result is some(percent) { (percent > 100) == (spent > budget) }
+
+  Percent.from_ratio(spent.units * 100, budget.units, :up)
+}
+
+fn verdict_line(verdict: Verdict, budget: Seconds) -> Text {
+  claim match verdict {
+    :within(_) => result.starts_with("The route is within its budget")
+    :over(_, _) => result.starts_with("The route is over its budget")
   }
 
+  match verdict {
+    :within(spare) =>
+      "The route is within its budget of {budget} s a year, with {spare} s to spare.\n"
+    :over(excess, _) => "The route is over its budget of {budget} s a year by {excess} s.\n"
+  }
+}
+
+fn worst_hop_lines(route: Route, assessment: Assessment) -> Text {
+  var lines = ""
   worst = route.hops[assessment.worst]
-  if total > 0 {
+  if assessment.total > 0 {
     name = printf.replace_control_chars(worst.name)
     lines.add("Hop {assessment.worst + 1} ({name}) spends the most.\n")
   }
 
-  if assessment.remedy is some(remedy) { lines.add(advice(worst, remedy)) }
+  if assessment.verdict is :over(_, remedy) { lines.add(advice(worst, remedy)) }
   lines
 }
 
