@@ -6,8 +6,9 @@ import io
 import json { Json }
 import ./budget { Verdict }
 import ./climate { Samples }
+import ./fade_model
 import ./report
-import ./route { Route, UnknownRegion }
+import ./route { Route, UnknownRegion, are_exposures_of }
 
 // Reports a hybrid E-band route's yearly unavailability against its budget.
 data Options {
@@ -18,6 +19,37 @@ data Options {
 Options is cli.Cli { route as "ROUTE", samples as "SAMPLES" }
 
 type Failure = bad_input(LogLine) | lost_output(LogLine)
+
+// Every region that a hop is in goes to the model with the samples that were read for it.
+claim before climate.of(kept) {
+  any read<Route> returned planned {
+    any read<Samples> returned samples {
+      every hop in planned.hops {
+        identical(kept.regions.get(hop.region), samples.regions.get(hop.region))
+      }
+    }
+  }
+}
+
+// What's assessed is the route that was read, with all of its hops in order and its own budget.
+claim before budget.assess(exposures, allowed) {
+  any read<Route> returned planned {
+    any climate.of returned rain {
+      allowed == planned.budget_s and are_exposures_of(exposures, planned.hops, rain)
+    }
+  }
+}
+
+// Nothing is written until that's done, and then it's the report of that assessment.
+claim before io.write_stdout(written) {
+  any read<Route> returned planned {
+    any budget.assess returned assessment { written == report.text(planned, assessment).bytes }
+  }
+}
+
+// There's no other way to ask the model or to print, apart from the help.
+claim never uses fade_model.FadeModel except [climate.of]
+claim never uses Stdout except [io.write_stdout, cli.read, cli.report]
 
 fn read<T: Json + Owned>(file: cli.File) -> T {
   bytes = io.read(file.path()) catch e { fail Failure.bad_input("{e}") }
@@ -44,8 +76,11 @@ fn run(options: Options) -> Verdict {
 }
 
 fn main() -> u8 {
+  // Each step is taken once, so all of the claims are about the same route and assessment.
+  claim read<Route>.calls.size <= 1 and read<Samples>.calls.size <= 1
+  claim climate.of.calls.size <= 1 and budget.assess.calls.size <= 1
+
   // Once the report is written, the exit code is 0 if the total is within the budget and 1 if not.
-  claim budget.assess.calls.size <= 1
   claim not io.write_stdout returned _ or any budget.assess(_, allowed) returned assessment {
     result == if assessment.total <= allowed { 0 } else { 1 }
   }

@@ -26,7 +26,7 @@ pub data UnknownRegion { hop: Text, region: Text }
 
 // Each of the hop's margins is on its own band. It has one fade for each depth of rain in its own
 // region, as that rain falls on a link with its own length, fallback band and share.
-pub spec fn is_exposure_of(exposure: Exposure, hop: Hop, climate: Climate) -> Bool {
+spec fn is_exposure_of(exposure: Exposure, hop: Hop, climate: Climate) -> Bool {
   rains = climate.get(hop.region) else return false
   link = Link {
     length: hop.length_km,
@@ -40,11 +40,14 @@ pub spec fn is_exposure_of(exposure: Exposure, hop: Hop, climate: Climate) -> Bo
     and every i, rain in rains { is_fade_in(exposure.fades[i], rain, link) }
 }
 
+pub spec fn are_exposures_of(exposures: [Exposure], hops: [Hop], climate: Climate) -> Bool {
+  exposures.size == hops.size
+    and every i, hop in hops { is_exposure_of(exposures[i], hop, climate) }
+}
+
 pub fn Route.exposures(self, climate: Climate) -> List<Exposure> {
   claim succeeds == @hops.all(hop => climate.has(hop.region))
-  claim if succeeds {
-    result.size == @hops.size and every i, hop in @hops { is_exposure_of(result[i], hop, climate) }
-  }
+  claim if succeeds { are_exposures_of(result, @hops, climate) }
 
   @hops.map(hop => hop.exposure(climate))
 }
