@@ -170,3 +170,108 @@ test "a report that can't be written is an error" with scenarios {
     expect process.wait_for_exit(1m) == 3
   })
 }
+
+// What follows is a plain model of the whole program, from SPEC.md and NOTES.md. It shares no code
+// with the program. Each depth has fades of only one length, so the fit is exact and can be left
+// out.
+table PlainBand | ghz: Int | k: F64  | alpha: F64 {
+  at_11         | 11       | 0.01731 | 1.1617
+  at_13         | 13       | 0.03266 | 1.0901
+  at_15         | 15       | 0.05008 | 1.0440
+  at_18         | 18       | 0.07708 | 1.0025
+  at_23         | 23       | 0.1284  | 0.9630
+}
+
+type PlainRegion = coast | hills | valley
+type FewKm = Int where 1 <= it <= 4
+type FewDb = Int where 0 <= it <= 40
+type FewFades = Int where 0 <= it <= 3
+type Percent = Int where 0 <= it <= 100
+
+type PlainHop {
+  region: PlainRegion,
+  km: FewKm,
+  band: PlainBand,
+  percent: Percent,
+  eband_db: FewDb,
+  fallback_db: FewDb,
+}
+
+// For each region, how many fades there were at 5, 10, 15 and so on dB/km.
+type FadeCounts = [[FewFades; 8]; 3]
+
+// Every duration divides by every number of years, so the totals are whole seconds.
+fn plain_depth(level: Int) -> Int { 5 * (level + 1) }
+fn plain_duration(region: PlainRegion, level: Int) -> Int { 12 * (8 - level) + 60 * Int(region) }
+fn plain_years(region: PlainRegion) -> Int { Int(region) + 1 }
+
+fn PlainHop.seconds_down(self, counts: FadeCounts) -> Int {
+  var usable_db = F64(@fallback_db), carried = 20, seconds = 0
+  while carried < @percent {
+    usable_db -= 3.0
+    carried += 10
+  }
+
+  for level, count in counts[Int(@region)] {
+    depth = plain_depth(level)
+    mm_per_hour = (F64(depth) / 1.1668).pow(1.0 / 0.7021)
+    is_fallback_down = @band.k * mm_per_hour.pow(@band.alpha) * F64(@km) > usable_db
+    if depth * @km > @eband_db and is_fallback_down {
+      seconds += count * plain_duration(@region, level)
+    }
+  }
+
+  seconds / plain_years(@region)
+}
+
+fn PlainHop.json(self) -> Text {
+  share = (F64(@percent) / 100.0).to_fixed(2)
+  """
+    \{"name": "hop", "region": "{@region.name}", "length_km": {@km}, "fallback_ghz": {@band.ghz},
+    "fallback_share": {share}, "eband_margin_db": {@eband_db}, "fallback_margin_db": {@fallback_db}}
+    """
+}
+
+// Each depth also gets a short fade, which mustn't count.
+fn samples_json(counts: FadeCounts) -> Text {
+  regions = PlainRegion.all.map(region => {
+    var events = List<Text>()
+    for level, count in counts[Int(region)] {
+      for seconds in List.filled(count, plain_duration(region, level)) + [9] {
+        events.push("\{\"depth_db_per_km\": {plain_depth(level)}, \"duration_s\": {seconds}}")
+      }
+    }
+
+    "\"{region.name}\": \{\"years\": {plain_years(region)}, \"events\": [{events.join(", ")}]}"
+  })
+
+  "\{\"regions\": \{{regions.join(", ")}}}"
+}
+
+test "the report agrees with a plain model" (
+  first: PlainHop,
+  rest: List<PlainHop>,
+  counts: FadeCounts,
+  is_over: Bool,
+) with scenarios {
+  hops = [first] + rest
+  expected = hops.map(hop => hop.seconds_down(counts))
+  total = expected.sum()
+
+  // The budget is right at the edge, on one side or the other.
+  budget_s = if is_over { max(total - 1, 0) } else { total }
+  route_json = "\{\"budget_s\": {budget_s}, \"hops\": [{hops.map(hop => hop.json()).join(", ")}]}"
+  with_tool(() => {
+    ran = run_on(route_json, samples_json(counts))
+    expect ran.exit_code == if total > budget_s { 1 } else { 0 }
+    expect ran.stdout.contains("The route is over") == (total > budget_s)
+
+    lines = ran.stdout.lines()
+    for i, seconds in expected { expect lines[i + 1].words().get(4) == "{seconds}.00" }
+    expect lines[hops.size + 1].words().get(1) == "{total}.00"
+    if total > 0 {
+      worst = expected.find(expected.max() else 0) else panic("there's a hop")
+      expect ran.stdout.contains("Hop {worst + 1} (hop) spends the most.")
+    }
+  })
+}
