@@ -49,9 +49,25 @@ pub fn of(samples: Samples) -> Climate {
 
   long_fades = samples.regions.map((name, region) => long_fade_sample(name, region))
   tables = FadeModel.fit(long_fades)
+  spec regions = samples.regions.entry_list()
+  prove every i, entry in regions {
+    long_fades[i].region == entry.key
+      and identical(long_fades[i], long_fade_sample(entry.key, entry.value))
+  }
+
+  // No two samples are of the same region, so one's rain never replaces another's.
+  prove every i in 0..regions.size {
+    every j in 0..i { long_fades[j].region != long_fades[i].region }
+  }
+
   var climate = Climate()
-  for sample in long_fades {
+  for at, sample in long_fades {
     invariant every name, _ in climate { samples.regions.has(name) }
+
+    // Without this, the proof only just passes.
+    invariant every i in 0..at {
+      climate.get(long_fades[i].region) is some(rains) and has_depths_of(rains, long_fades[i])
+    }
 
     climate[sample.region] = rain_in(sample, tables)
   }
@@ -72,6 +88,8 @@ spec fn is_sample_of(sample: fade_model.Sample, name: Str, region: Region) -> Bo
 
 // Each of the sample's depths is there once, shallowest first, and no other is.
 spec fn has_depths_of(rains: [Rain], sample: fade_model.Sample) -> Bool {
+  opaque
+
   (every i in 1..rains.size { rains[i - 1].depth < rains[i].depth })
     and (every event in sample.events { rains.any(rain => rain.depth == event.depth) })
     and (every rain in rains { sample.events.any(event => event.depth == rain.depth) })
