@@ -116,7 +116,6 @@ fn rain_in(sample: fade_model.Sample, tables: Tables) -> List<Rain> {
   if Set.of(depths) != Set.of(sampled) { panic("the model's depths aren't those of its sample") }
 
   prove every depth in depths { Set.of(depths).has(depth) }
-  prove every depth in sampled { Set.of(sampled).has(depth) }
   prove every depth in depths { sampled.has(depth) }
   prove every depth in sampled { depths.has(depth) }
 

@@ -41,6 +41,8 @@ pub fn least(hop: Exposure, band: Band, allowance: Seconds) -> Margin {
   var low: Margin = 0, high = deepest_need(hop.fades, band)
   while low < high {
     invariant low <= high and hundredths_with(hop, band, high) <= allowance.units
+
+    // Everything below `low` has been ruled out, which is why the answer is the least.
     invariant every less: Margin {
       if less < low { hundredths_with(hop, band, less) > allowance.units }
     }
