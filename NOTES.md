@@ -27,6 +27,9 @@ SPEC.md leaves these open. Each has the answer that the program uses today.
 5. More margin never makes a hop look worse.
 6. The margin that I'm told to build does meet the budget, and no smaller one would.
 7. No figure rests on duration shares that are outside zero to one, or that rise with duration.
+8. The time at each sampled depth is counted once. None is lost or doubled.
+9. A hop is judged by its own region, length, band and share, with each margin on its own band.
+10. The exit code and the report agree on whether the route is within its budget.
 
 ## Other rules
 - A year is 365 days. A total that would be more is reported as one year.
@@ -35,7 +38,8 @@ SPEC.md leaves these open. Each has the answer that the program uses today.
   total exactly equal to the budget is within it.
 - A fallback whose margin doesn't cover its share of the traffic is down in every fade.
 - Sample depths are rounded up to 0.1 dB/km, and each such depth has its own fit. Fitted durations
-  are rounded up to three significant digits, and totals to the nearest 0.01 s.
+  are rounded up to three significant digits, or by up to a quarter if they're over a year, and
+  totals to the nearest 0.01 s.
 - A fit keeps its samples' mean and geometric mean, and predicts no fade shorter than their shortest.
   So a total is at least the time that was measured: about 1% more for a large log-normal sample,
   and up to 17% more for a lopsided one.

@@ -24,7 +24,7 @@ Building takes Python 3.11 or later and a C compiler. Keep the folder main.forei
       a fallback margin of 28.57 dB (now 22.00 dB)
 
 It exits with 0 if the route is within its budget, 1 if it's over, 2 for input that can't be used,
-and 3 if the report couldn't be written.
+3 if the report couldn't be written, and 101 if the model's answers fail their checks.
 
 **The route** has `budget_s`, the seconds of unavailability allowed each year, and a list of `hops`:
 
@@ -44,18 +44,41 @@ made up, so plan with your own. The model knows no fade deeper than your deepest
 0.00 s is clear of the sample, and may still meet rarer rain. NOTES.md has the radio assumptions.
 
 ## How sure it is
+The proofs start from the route and the samples as they were read, and are about runs that finish.
+
 **Proved**
-- No sample fade shorter than ten seconds is ever given to the model.
-- Given a hop's fades, its total is the time in those that put both bands below their thresholds, and
-  lies between zero and a year. More margin never raises it.
-- The route's total is the sum of its hops, up to a year. It's never below the worst hop's, and
-  never above that sum. The hop that's picked as worst spends at least as much as any other.
-- A margin is advised exactly when the route is over budget. Given the hop's fades, it's the least
-  that meets the stated allowance, and one that's said to bring the route within budget does.
+- Each region on the route is fitted to its own years, and to all of its sample fades of ten seconds
+  or longer. No shorter fade is ever given to the model.
+- A hop has one fade for each depth in its own region, timed from the model's answer for that region
+  and depth. Its E-band loses that depth times the hop's length. Its fallback loses what the power
+  law gives for its own band and length, plus the cost of its own share. The timing and the power
+  law themselves are only tested.
+- A hop's total is the time in the fades that put both bands below their thresholds, each against its
+  own margin, and lies between zero and a year. More margin never raises it.
+- The route's total is the sum of all its hops, up to a year. It's never below the worst hop's, and
+  never above that sum. The hop that's picked as worst is the first of those that spend most.
+- The line below the table says "within" if that total is at most the route's budget, and "over" if
+  not. Once the report is written, the exit code is 0 or 1 to match. Apart from printing help, the
+  program exits with neither unless it has written the report.
+- A margin is worked out exactly when the route is over budget. It's the least that meets the stated
+  allowance, and one that's meant to bring the route within budget does.
 
-**Checked on every answer from the model:** its duration shares lie between zero and one, and never
-rise. If they don't, the program stops with exit code 101 and prints no report.
+**Checked on every answer from the model**
+- Its duration shares lie between zero and one, and never rise. There's one for each duration that
+  was asked about, and its rate of fades isn't negative.
+- Its list of a region's depths has each depth of that region's long fades once, and no other.
 
-**Only tested:** everything that works out a hop's fades, which is the fit, turning its shares into
-seconds without counting any short fades that it predicts, and the fade on each band. So are reading
-the files and wording the report.
+If a check fails, the program stops with exit code 101 and prints no report. test/broken_model.py
+breaks the model in each of these ways to show that. An answer that's wrong but passes isn't caught.
+
+**Only tested**
+- The fit, and turning its shares into seconds without counting any short fades that it predicts.
+  So is how near that stays to the time that was measured.
+- The power law for the fallback's fade. Its tests use the same coefficients as the program, so they
+  don't show that those are the ITU's (NOTES.md, question 2).
+- Reading the files, and that valid ones get a report.
+- The rest of the report: that the table, the advice and the verdict's figures show the numbers that
+  were worked out.
+
+Besides examples, the hops' figures and the exit code are compared with a plain model on generated
+routes, and the figures with a plain count on a route of 1000 hops.
