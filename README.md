@@ -58,8 +58,8 @@ The proofs start from the route and the samples as they were read, and are about
 - The route's total is the sum of all its hops, up to a year. It's never below the worst hop's, and
   never above that sum. The hop that's picked as worst is the first of those that spend most.
 - The line below the table says "within" if that total is at most the route's budget, and "over" if
-  not. Once the report is written, the exit code is 0 or 1 to match. Apart from printing help, the
-  program exits with neither unless it has written the report.
+  not. Once the report is written, the exit code is 0 or 1 to match. Once it has accepted its
+  command line, the program exits with neither unless it has written the report.
 - A margin is worked out exactly when the route is over budget. It's the least that meets the stated
   allowance, and one that's meant to bring the route within budget does.
 
@@ -76,7 +76,7 @@ breaks the model in each of these ways to show that. An answer that's wrong but 
   So is how near that stays to the time that was measured.
 - The power law for the fallback's fade. Its tests use the same coefficients as the program, so they
   don't show that those are the ITU's (NOTES.md, question 2).
-- Reading the files, and that valid ones get a report.
+- Reading the command line and the files, and that valid ones get a report.
 - The rest of the report: that the table, the advice and the verdict's figures show the numbers that
   were worked out.
 

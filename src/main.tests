@@ -161,6 +161,15 @@ test "what's missing or misspelled is refused, and never counted as no outage" w
   })
 }
 
+test "a wrong command line doesn't exit as a verdict would" with scenarios {
+  with_tool(() => {
+    for arguments in ["", "route", "route samples more", "route samples --fast"] {
+      ran = run_command(arguments)
+      expect ran.exit_code == 2 and ran.stdout.is_empty()
+    }
+  })
+}
+
 test "a report that can't be written is an error" with scenarios {
   with_tool(() => {
     write_file("route", two_hops)
