@@ -113,6 +113,26 @@ test "a route that's never down meets a budget of zero, and has no worst hop" wi
   })
 }
 
+test "a margin that covers a fade of 7.25 dB/km keeps the hop up" with scenarios {
+  with_tool(() => {
+    // On this hop, the fade takes 29 dB from the E-band and 4.19 dB from the fallback.
+    fade = `{"depth_db_per_km": 7.25, "duration_s": 600}`
+    samples_json = `{"regions": {"K": {"years": 1, "events": [` + fade + `]}}}`
+    route_json = `
+      {"budget_s": 0, "hops": [{"name": "Ridge", "length_km": 4, "region": "K",
+      "eband_margin_db": 28.99, "fallback_margin_db": 4.18, "fallback_share": 0.1}]}
+      `
+
+    expect run_on(route_json.replace("28.99", "29"), samples_json).exit_code == 0
+    expect run_on(route_json.replace("4.18", "4.19"), samples_json).exit_code == 0
+    expect run_on(route_json, samples_json).stdout.ends_with("""
+        an E-band margin of 29.00 dB (now 28.99 dB)
+        a fallback margin of 4.19 dB (now 4.18 dB)
+
+      """)
+  })
+}
+
 test "a hop's name can't drive the terminal" with scenarios {
   with_tool(() => {
     ran = run_on(two_hops.replace("Mill", `\u001b[2J`))
