@@ -1,5 +1,7 @@
 // These tests run the real main, and the real Python model, on a simulated machine.
 import server/scenarios { CommandResult, run_command, start_command, write_file }
+import ./margin
+import ./outage
 
 // Each year, region K has 300 s of long fades at 10 dB/km, 60 s at 20 and 15 s at 30.
 const samples = `
@@ -301,6 +303,65 @@ test "the report agrees with a plain model" (
     if total > 0 {
       worst = expected.find(expected.max() else 0) else panic("there's a hop")
       expect ran.stdout.contains("Hop {worst + 1} (hop) spends the most.")
+    }
+  })
+}
+
+// The plain model above has depths that are far apart. These fades are close enough to share a fit,
+// and may be at any millionth of a dB/km.
+type WholeDbPerKm = Int where 1 <= it <= 60
+type FewMillionths = Int where 0 <= it <= 250_000
+type FadeSeconds = Int where 10 <= it <= 10_000
+type Meters = Int where 100 <= it <= 20_000
+
+// The least margin, in hundredths of a dB, that keeps a band up at 80 GHz or at 18 GHz.
+fn plain_need(band: margin.Band, millionths: Int, meters: Int) -> Int {
+  if band is :eband { return (millionths * meters).ceil_div(10_000_000) }
+  mm_per_hour = (F64(millionths) / 1e6 / 1.1668).pow(1.0 / 0.7021)
+  hundredths = 0.07708 * mm_per_hour.pow(1.0025) * F64(meters) / 10.0
+  hundredths.ceil().to_int() else panic("the fade is finite")
+}
+
+test "a hop is down in just the fades that its margin doesn't cover, however close they are" (
+  base: WholeDbPerKm,
+  first: (FewMillionths, FadeSeconds),
+  rest: List<(FewMillionths, FadeSeconds)>,
+  meters: Meters,
+  band: margin.Band,
+  is_short: Bool,
+) with scenarios {
+  fades = ([first] + rest).map(((extra, seconds)) => (base * 1_000_000 + extra, seconds))
+  needs = fades.map(((millionths, _)) => plain_need(band, millionths, meters))
+
+  // One band's margin just covers the first fade, or just doesn't. The other band has none.
+  built = if is_short { needs[0] - 1 } else { needs[0] }
+  var measured = 0.0
+  for i, (_, seconds) in fades {
+    if needs[i] > built { measured += F64(seconds) }
+  }
+
+  events = fades.map(((millionths, seconds)) => {
+    "\{\"depth_db_per_km\": {millionths}e-6, \"duration_s\": {seconds}}"
+  })
+
+  samples_json = "\{\"regions\": \{\"K\": \{\"years\": 1, \"events\": [{events.join(", ")}]}}}"
+  built_db = outage.Db.units(built)
+  (eband_db, fallback_db) = if band is :eband { ("{built_db}", "0") } else { ("0", "{built_db}") }
+  route_json = """
+    \{"budget_s": 0, "hops": [\{"name": "hop", "region": "K", "length_km": {meters}e-3,
+    "fallback_share": 0, "eband_margin_db": {eband_db}, "fallback_margin_db": {fallback_db}}]}
+    """
+
+  with_tool(() => {
+    ran = run_on(route_json, samples_json)
+    reported = ran.stdout.lines()[1].words().list()[4].to_float() else panic("it's a number")
+    expect measured <= reported <= measured * 1.17
+    expect ran.exit_code == if measured > 0.0 { 1 } else { 0 }
+
+    // With nothing to spend, the advice is to cover the deepest fade, and no more.
+    if measured > 0.0 {
+      deepest = outage.Db.units(needs.max() else panic("there's a fade"))
+      expect ran.stdout.contains("margin of {deepest} dB (now {built_db} dB)")
     }
   })
 }
