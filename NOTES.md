@@ -37,9 +37,11 @@ SPEC.md leaves these open. Each has the answer that the program uses today.
 - A fade of exactly ten seconds counts. A fade exactly as deep as the margin leaves the band up. A
   total exactly equal to the budget is within it.
 - A fallback whose margin doesn't cover its share of the traffic is down in every fade.
-- Sample depths are rounded up to 0.1 dB/km, and each such depth has its own fit. Fitted durations
-  are rounded up to three significant digits, or by up to a quarter if they're over a year, and
-  totals to the nearest 0.01 s.
+- Each fade is set against the margins at the depth that was measured, cut off after nine decimal
+  places. Fades whose depths round up to the same 0.1 dB/km share a fit, and its time is divided
+  among them in proportion to their measured time.
+- Fitted durations are rounded up to three significant digits, or by up to a quarter if they're over
+  a year, and totals to the nearest 0.01 s.
 - A fit keeps its samples' mean and geometric mean, and predicts no fade shorter than their shortest.
   So a total is at least the time that was measured: about 1% more for a large log-normal sample,
   and up to 17% more for a lopsided one.

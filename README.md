@@ -3,7 +3,7 @@
 Works out how many seconds a year rain takes down a route of 80 GHz (E-band) hops, each backed by a
 lower-band radio, and sets that against the operator's budget. Only fades of ten seconds or longer
 count. A Python model, src/fade_durations.py, fits a log-normal distribution to the durations of your
-sample fades, for each rain region and depth.
+sample fades, for each rain region and each tenth of a dB/km of depth.
 
 ## Running it
 Building takes Python 3.11 or later and a C compiler. Keep the folder main.foreign beside the program.
@@ -49,10 +49,11 @@ The proofs start from the route and the samples as they were read, and are about
 **Proved**
 - Each region on the route is fitted to its own years, and to all of its sample fades of ten seconds
   or longer. No shorter fade is ever given to the model.
-- A hop has one fade for each depth in its own region, timed from the model's answer for that region
-  and depth. Its E-band loses that depth times the hop's length. Its fallback loses what the power
-  law gives for its own band and length, plus the cost of its own share. The timing and the power
-  law themselves are only tested.
+- A hop has one fade for each depth of long fade that was measured in its own region, to nine decimal
+  places. It's timed from the model's answer for that region and that depth's fit. Its E-band loses
+  that depth times the hop's length. Its fallback loses what the power law gives for its own band
+  and length, plus the cost of its own share. The timing and the power law themselves are only
+  tested.
 - A hop's total is the time in the fades that put both bands below their thresholds, each against its
   own margin, and lies between zero and a year. More margin never raises it.
 - The route's total is the sum of all its hops, up to a year. It's never below the worst hop's, and
@@ -66,14 +67,15 @@ The proofs start from the route and the samples as they were read, and are about
 **Checked on every answer from the model**
 - Its duration shares lie between zero and one, and never rise. There's one for each duration that
   was asked about, and its rate of fades isn't negative.
-- Its list of a region's depths has each depth of that region's long fades once, and no other.
+- Its list of a region's depths has each tenth of a dB/km with a long fade once, and no other.
 
 If a check fails, the program stops with exit code 101 and prints no report. test/broken_model.py
 breaks the model in each of these ways to show that. An answer that's wrong but passes isn't caught.
 
 **Only tested**
 - The fit, and turning its shares into seconds without counting any short fades that it predicts.
-  So is how near that stays to the time that was measured.
+  So are dividing that time among the depths that share the fit, and how near it stays to the time
+  that was measured.
 - The power law for the fallback's fade. Its tests use the same coefficients as the program, so they
   don't show that those are the ITU's (NOTES.md, question 2).
 - Reading the command line and the files, and that valid ones get a report.
@@ -81,4 +83,5 @@ breaks the model in each of these ways to show that. An answer that's wrong but 
   were worked out.
 
 Besides examples, the hops' figures and the exit code are compared with a plain model on generated
-routes, and the figures with a plain count on a route of 1000 hops.
+routes, the figures and the advice on generated fades at the edge of a margin, and the figures with a
+plain count on a route of 1000 hops.

@@ -1,6 +1,5 @@
 // How much margin each of a hop's two bands needs to ride out rain of a given depth.
-import ./climate { Rain }
-import ./fade_model { Depth }
+import ./climate { Depth, Rain }
 import ./outage { Db, Fade, Margin, Margins }
 
 // The limit is far beyond any line of sight.
@@ -28,15 +27,16 @@ table power_law(fallback_ghz: Int) -> PowerLaw? {
 
 // The fade lasts as long as the rain, and each band needs what this link loses on that band.
 pub spec fn is_fade_in(fade: Fade, rain: Rain, link: Link) -> Bool {
-  // The E-band loses depth times length, which is exact in ten-thousandths of a dB.
+  // The E-band loses depth times length, which is exact in trillionths of a dB.
   eband_loss = rain.depth.units * link.length.units
+  eband_need = fade.needs.eband.units * 10_000_000_000
 
   // Each tenth of the traffic above a fifth, or part of one, costs the fallback 3 dB.
   extra_tenths = (max(link.surviving_share.units - 200_000, 0) + 99_999) / 100_000
   fallback_loss = fallback_fade(link.fallback_ghz, link.length, rain.depth)
 
   fade.yearly == rain.yearly
-    and (fade.needs.eband.units - 1) * 100 < eband_loss <= fade.needs.eband.units * 100
+    and eband_need - 10_000_000_000 < eband_loss <= eband_need
     and fade.needs.fallback.units == fallback_loss.units + 300 * extra_tenths
 }
 
@@ -47,7 +47,8 @@ pub fn Link.fade_in(self, rain: Rain) -> Fade {
 
   // The rounding never takes down an E-band whose margin covers the rain, or spares any other.
   claim every margin: Margin {
-    (result.needs.eband > margin) == (rain.depth.units * @length.units > margin.units * 100)
+    (result.needs.eband > margin)
+      == (rain.depth.units * @length.units > margin.units * 10_000_000_000)
   }
 
   needs = Margins {
@@ -59,7 +60,8 @@ pub fn Link.fade_in(self, rain: Rain) -> Fade {
 }
 
 fn eband_fade(length: Length, depth: Depth) -> Db {
-  Db.from_ratio(depth.units * length.units, 10_000, :up) else panic("both are at most 1000")
+  Db.from_ratio(depth.units * length.units, 1_000_000_000_000, :up)
+    else panic("both are at most 1000")
 }
 
 // The claims take this as given, so it's only tested. It isn't given the link, so that they still

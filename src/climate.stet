@@ -1,6 +1,6 @@
 // Turns sample fade events into the time that each rain region spends in long fades of each depth.
 import json { Json }
-import ./fade_model { Depth, FadeModel, Tables }
+import ./fade_model { FadeModel, FitDepth, Tables }
 import ./year { Micros, micros_in_year, seconds_in_year }
 
 // A fade has to last this many seconds to count as unavailability.
@@ -14,6 +14,10 @@ pub data Event is Json { depth_db_per_km: MeasuredDepth, duration_s: MeasuredSec
 pub type Years = F64 where 0.0 < it <= F64.max_value(), "must be above 0"
 pub type MeasuredDepth = F64 where 0.0 <= it <= 1000.0, "must be 0 to 1000"
 pub type MeasuredSeconds = F64 where 0.0 <= it <= F64(seconds_in_year), "must be 0 to a year"
+
+// A fade's depth at 80 GHz, in dB for each km of path. The heaviest rain is far below the limit.
+pub type Depth = DbPerKm where 0 <= it <= 1000
+pub type DbPerKm = Decimal(9)
 
 // The time expected each year in fades of one depth that last ten seconds or longer.
 pub data Rain { depth: Depth, yearly: Micros }
@@ -37,41 +41,20 @@ pub fn of(samples: Samples) -> Climate {
     }
   }
 
-  // Each region has its own rain, from what the model said about that region.
+  // Each region has its own rain, at the depths that were measured there, and from what the model
+  // said about that region.
   claim every name, _ in result { samples.regions.has(name) }
   claim every name, region in samples.regions {
-    result.get(name) is some(rains) and has_depths_of(rains, long_fade_sample(name, region))
+    result.get(name) is some(rains) and are_depths_of(rains.map(rain => rain.depth), region)
   }
 
   claim every name, rains in result {
-    every rain in rains { was_answered(name, rain) }
+    samples.regions.get(name) is some(region) and was_answered(name, parts_of(region), rains)
   }
 
-  long_fades = samples.regions.map((name, region) => long_fade_sample(name, region))
-  tables = FadeModel.fit(long_fades)
-  spec regions = samples.regions.entry_list()
-  prove every i, entry in regions {
-    long_fades[i].region == entry.key
-      and identical(long_fades[i], long_fade_sample(entry.key, entry.value))
-  }
-
-  // No two samples are of the same region, so one's rain never replaces another's.
-  prove every i in 0..regions.size {
-    every j in 0..i { long_fades[j].region != long_fades[i].region }
-  }
-
+  tables = FadeModel.fit(samples.regions.map((name, region) => long_fade_sample(name, region)))
   var climate = Climate()
-  for at, sample in long_fades {
-    invariant every name, _ in climate { samples.regions.has(name) }
-
-    // Without this, the proof only just passes.
-    invariant every i in 0..at {
-      climate.get(long_fades[i].region) is some(rains) and has_depths_of(rains, long_fades[i])
-    }
-
-    climate[sample.region] = rain_in(sample, tables)
-  }
-
+  for name, region in samples.regions { climate[name] = rain_in(name, region, tables) }
   climate
 }
 
@@ -82,53 +65,112 @@ spec fn is_sample_of(sample: fade_model.Sample, name: Str, region: Region) -> Bo
     and sample.events.size == long.size
     and every i, event in long {
       sample.events[i].seconds == event.duration_s
-        and fade_model.DbPerKm.from_float(event.depth_db_per_km, :up) == sample.events[i].depth
+        and fade_model.Tenths.from_decimal(event.depth(), :up) == sample.events[i].depth
     }
 }
 
-// Each of the sample's depths is there once, shallowest first, and no other is.
-spec fn has_depths_of(rains: [Rain], sample: fade_model.Sample) -> Bool {
+// The depth of each of the region's long fades is there once, shallowest first, and no other is.
+spec fn are_depths_of(depths: [Depth], region: Region) -> Bool {
   opaque
 
-  (every i in 1..rains.size { rains[i - 1].depth < rains[i].depth })
-    and (every event in sample.events { rains.any(rain => rain.depth == event.depth) })
-    and (every rain in rains { sample.events.any(event => event.depth == rain.depth) })
+  long = region.events.filter(event => event.duration_s >= 10.0)
+  (every i in 1..depths.size { depths[i - 1] < depths[i] })
+    and (every event in long { depths.has(event.depth()) })
+    and (every depth in depths { long.any(event => event.depth() == depth) })
 }
 
-// The rain's time was worked out from the model's answer for this region and that depth.
-spec fn was_answered(name: Str, rain: Rain) -> Bool {
+// Each rain's time is its own part of the model's answer for this region and that depth's fit.
+spec fn was_answered(name: Str, parts: [Part], rains: [Rain]) -> Bool {
+  rains.size == parts.size and every i, part in parts {
+    rains[i].depth == part.depth and was_timed(name, part, rains[i].yearly)
+  }
+}
+
+spec fn was_timed(name: Str, part: Part, yearly: Micros) -> Bool {
+  any seconds: F64 {
+    was_fitted(name, fit_depth(part.depth), seconds) and yearly == part.time_in(seconds)
+  }
+}
+
+spec fn was_fitted(name: Str, asked: FitDepth, seconds: F64) -> Bool {
   any FadeModel.fades(_, region, depth, durations) returned fades {
     region == name
-      and depth == rain.depth
+      and depth == asked
       and identical(durations, asked_durations[..])
-      and rain.yearly == yearly_time(fades)
+      and identical(seconds, yearly_seconds(fades))
   }
 }
 
-// `tables` have been fitted to this sample.
-fn rain_in(sample: fade_model.Sample, tables: Tables) -> List<Rain> {
-  claim has_depths_of(result, sample)
-  claim every rain in result { was_answered(sample.region, rain) }
+// `tables` have been fitted to this region.
+fn rain_in(name: Str, region: Region, tables: Tables) -> List<Rain> {
+  claim are_depths_of(result.map(rain => rain.depth), region)
+  claim was_answered(name, parts_of(region), result)
 
   // A guarded claim can't see the sample, so it wouldn't notice that a depth had been dropped.
-  depths = tables.depths(sample.region)
-  sampled = sample.events.map(event => event.depth)
+  parts = parts_of(region)
+  depths = tables.depths(name)
+  sampled = parts.map(part => fit_depth(part.depth))
   if Set.of(depths) != Set.of(sampled) { panic("the model's depths aren't those of its sample") }
 
-  prove every depth in depths { Set.of(depths).has(depth) }
-  prove every depth in depths { sampled.has(depth) }
-  prove every depth in sampled { depths.has(depth) }
+  var fitted = Map<FitDepth, F64>()
+  for depth in depths {
+    invariant every asked, seconds in fitted { was_fitted(name, asked, seconds) }
 
-  var rains = List<Rain>()
-  for at, depth in depths {
-    invariant rains.size == at and every i in 0..at { rains[i].depth == depths[i] }
-
-    fades = tables.fades(sample.region, depth, asked_durations)
-    rains.push(Rain { depth, yearly: yearly_time(fades) })
+    fitted[depth] = yearly_seconds(tables.fades(name, depth, asked_durations))
   }
 
-  prove every i, depth in depths { rains[i].depth == depth }
+  var rains = List<Rain>()
+  for at, part in parts {
+    invariant rains.size == at and every i in 0..at {
+      rains[i].depth == parts[i].depth and was_timed(name, parts[i], rains[i].yearly)
+    }
+
+    seconds = fitted.get(fit_depth(part.depth)) else panic("each sampled depth has a fit")
+    rains.push(Rain { depth: part.depth, yearly: part.time_in(seconds) })
+  }
+
+  prove rains.map(rain => rain.depth) == parts.map(part => part.depth)
   rains
+}
+
+// A measured depth, and its fraction of the time in all the long fades that share its fit. A margin
+// may fall between two such depths, so each has to be set against it separately.
+data Part { depth: Depth, fraction: F64 }
+
+fn parts_of(region: Region) -> List<Part> {
+  claim are_depths_of(result.map(part => part.depth), region)
+
+  var at_depth = Map<Depth, F64>(), in_fit = Map<FitDepth, F64>()
+  for event in long_fades(region) {
+    depth = event.depth()
+    at_depth.get_or_insert(depth, 0.0) += event.duration_s
+    in_fit.get_or_insert(fit_depth(depth), 0.0) += event.duration_s
+  }
+
+  measured_depths(region).map(depth => {
+    seconds = at_depth.get(depth) else panic("a fade has this depth")
+    fit_seconds = in_fit.get(fit_depth(depth)) else panic("a fade has this depth")
+    Part { depth, fraction: seconds / fit_seconds }
+  })
+}
+
+fn measured_depths(region: Region) -> List<Depth> {
+  claim are_depths_of(result, region)
+
+  var depths = long_fades(region).map(event => event.depth())
+  depths.sort()
+  depths.dedup()
+  depths
+}
+
+// Samples can add up to more than the years that they span, but a year holds only so much.
+fn Part.time_in(self, fit_seconds: F64) -> Micros {
+  micros = min(fit_seconds * @fraction * 1e6, F64(micros_in_year))
+  micros.round().to_int(0, micros_in_year) else panic("the model's rate and shares aren't negative")
+}
+
+fn long_fades(region: Region) -> List<Event> {
+  region.events.filter(event => event.duration_s >= long_fade_seconds)
 }
 
 // Short fades are left out of the fit, and not only out of the total. They would widen the fitted
@@ -138,16 +180,23 @@ fn long_fade_sample(name: Str, region: Region) -> fade_model.Sample {
   claim is_sample_of(result, name, region)
   claim result.events.size == region.events.count(event => event.duration_s >= 10.0)
 
-  events = region.events.filter(event => event.duration_s >= long_fade_seconds).map(event => {
-    fade_model.Event { depth: rounded_up(event.depth_db_per_km), seconds: event.duration_s }
+  events = long_fades(region).map(event => {
+    fade_model.Event { depth: fit_depth(event.depth()), seconds: event.duration_s }
   })
 
   fade_model.Sample { region: name, years: region.years, events }
 }
 
+// Any further digits are dropped, since rounding up could take down a band that covers the fade.
+fn Event.depth(self) -> Depth {
+  claim DbPerKm.from_float(@depth_db_per_km, :down) == result
+
+  DbPerKm.from_float(@depth_db_per_km, :down) else panic("a depth is at most 1000")
+}
+
 // Fades whose depths round up to the same tenth of a dB per km share one fit.
-fn rounded_up(depth: MeasuredDepth) -> Depth {
-  fade_model.DbPerKm.from_float(depth, :up) else panic("a depth is at most 1000")
+fn fit_depth(depth: Depth) -> FitDepth {
+  fade_model.Tenths.from_decimal(depth, :up) else panic("a depth is at most 1000")
 }
 
 // The lengths that a fade can be counted as, in seconds. A fade is rounded up to the next one.
@@ -177,14 +226,12 @@ const asked_durations: List<F64> =
   [long_fade_seconds.nextafter(0.0)] + counted_lengths[..counted_lengths.size - 1]
 
 // `fades` is the model's answer for `asked_durations`.
-fn yearly_time(fades: fade_model.Fades) -> Micros {
+fn yearly_seconds(fades: fade_model.Fades) -> F64 {
   var mean_seconds = 0.0, previous = 0.0
   for i, length in counted_lengths {
     mean_seconds += fades.shares[i] * (length - previous)
     previous = length
   }
 
-  // Samples can add up to more than the years that they span, but a year holds only so much.
-  micros = min(fades.per_year * mean_seconds * 1e6, F64(micros_in_year))
-  micros.round().to_int(0, micros_in_year) else panic("the model's rate and shares aren't negative")
+  fades.per_year * mean_seconds
 }

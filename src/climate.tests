@@ -20,9 +20,17 @@ test "time is averaged over the years that the sample spans" {
     == [Rain { depth: 2, yearly: 7_500_000 }, Rain { depth: 8, yearly: 300_000_000 }]
 }
 
-test "depths are rounded up to a tenth, and lengths to three digits" {
+test "depths keep nine places, and lengths are rounded up to three digits" {
   expect rain_of([(0.1, 12.31), (7.21, 1001.0)])
-    == [Rain { depth: 0.1, yearly: 12_400_000 }, Rain { depth: 7.3, yearly: 1_010_000_000 }]
+    == [Rain { depth: 0.1, yearly: 12_400_000 }, Rain { depth: 7.21, yearly: 1_010_000_000 }]
+  expect rain_of([(20.0 / 3.0, 10.0)]) == [Rain { depth: 6.666666666, yearly: 10_000_000 }]
+}
+
+test "depths within a tenth share one fit, and divide its time as they were measured" {
+  [whole] = rain_of([(7.3, 100.0), (7.3, 20.0), (7.3, 40.0)]) else panic("there's one depth")
+  [light, heavy] = rain_of([(7.3, 100.0), (7.21, 20.0), (7.3, 40.0)]) else panic("there are two")
+  expect light.depth == 7.21 and (light.yearly - whole.yearly / 8).abs() <= 1
+  expect heavy.depth == 7.3 and (light.yearly + heavy.yearly - whole.yearly).abs() <= 1
 }
 
 test "no depth takes more than the year" {
@@ -32,11 +40,11 @@ test "no depth takes more than the year" {
 
 test "the short fades that a model predicts add nothing" {
   var shares = List.filled(asked_durations.size, 0.0)
-  expect yearly_time(fade_model.Fades { per_year: 100.0, shares }) == 0
+  expect yearly_seconds(fade_model.Fades { per_year: 100.0, shares }) == 0.0
 
   // A quarter last ten seconds, and the rest are shorter.
   shares[0] = 0.25
-  expect yearly_time(fade_model.Fades { per_year: 100.0, shares }) == 250_000_000
+  expect yearly_seconds(fade_model.Fades { per_year: 100.0, shares }) == 250.0
 }
 
 test "a log-normal sample's long fades keep their total time" {

@@ -1,11 +1,11 @@
 // The questions that the Python fade-duration model answers. fade_model.py is the glue, and
 // fade_durations.py is the model itself.
 
-// A fade's depth at 80 GHz, in dB for each km of path. The heaviest rain is far below the limit.
-pub type Depth = DbPerKm where 0 <= it <= 1000
-pub type DbPerKm = Decimal(1)
+// The depth that a fit is for, in dB/km at 80 GHz. It's coarse, so that a fit has several samples.
+pub type FitDepth = Tenths where 0 <= it <= 1000
+pub type Tenths = Decimal(1)
 
-pub data Event { depth: Depth, seconds: F64 }
+pub data Event { depth: FitDepth, seconds: F64 }
 
 // The fades that were seen in one rain region, over this many years.
 pub data Sample { region: Text, years: F64, events: List<Event> }
@@ -20,11 +20,11 @@ pub port FadeModel {
   fit(samples: [Sample]) -> Tables
 
   // The depths that have a fit in this region, each once and shallowest first.
-  Tables.depths(self, region: Str) readonly -> List<Depth>
+  Tables.depths(self, region: Str) readonly -> List<FitDepth>
     guarded claim every i in 1..result.size { result[i - 1] < result[i] }
 
   // `durations` are in seconds, shortest first.
-  Tables.fades(self, region: Str, depth: Depth, durations: [F64]) readonly -> Fades
+  Tables.fades(self, region: Str, depth: FitDepth, durations: [F64]) readonly -> Fades
     guarded claim result.per_year >= 0.0
     guarded claim result.shares.size == durations.size
     guarded claim are_falling_shares(result.shares)
