@@ -1,7 +1,7 @@
 // Sets a route's unavailability against the operator's budget, and says how to meet it.
 import ./margin { hundredths_with, is_least }
 import ./outage { Margins, hundredths_down }
-import ./route { Exposure }
+import ./route { Exposure, Site }
 import ./year { Seconds }
 
 pub data Assessment {
@@ -21,12 +21,12 @@ pub type Aim =
   | whole_route  // The allowance is what the other hops leave of the budget.
   | equal_share  // The other hops are over budget by themselves, so it's an equal share of it.
 
-pub fn assess(hops: [Exposure], budget: Seconds) -> Assessment {
+pub fn assess(hops: [Site], budget: Seconds) -> Assessment {
   require hops.size > 0
 
   claim result.hops.size == hops.size
   claim every i, hop in hops {
-    result.hops[i].units == hundredths_down(hop.fades, hop.margins)
+    result.hops[i].units == hundredths_down(hop.exposure().fades, hop.margins)
   }
 
   claim result.total == outage.of_route(result.hops)
@@ -45,10 +45,10 @@ pub fn assess(hops: [Exposure], budget: Seconds) -> Assessment {
 
   claim if result.verdict is :over(_, remedy) {
     others = result.hops.sum(hop => hop.units) - result.hops[result.worst].units
-    is_right(remedy, hops[result.worst], others, hops.size, budget)
+    is_right(remedy, hops[result.worst].exposure(), others, hops.size, budget)
   }
 
-  outages = hops.map(hop => outage.of_hop(hop.fades, hop.margins))
+  outages = hops.map(hop => outage.of_hop(hop.exposure().fades, hop.margins))
   worst = outages.find_max_by(seconds => seconds) else panic("there's a hop")
   total = outage.of_route(outages)
   if total <= budget {
@@ -56,7 +56,7 @@ pub fn assess(hops: [Exposure], budget: Seconds) -> Assessment {
   }
 
   others = outages.sum(seconds => seconds.units) - outages[worst].units
-  remedy = remedy_for(hops[worst], others, hops.size, budget)
+  remedy = remedy_for(hops[worst].exposure(), others, hops.size, budget)
   Assessment { hops: outages, total, worst, verdict: :over(total - budget, remedy) }
 }
 

@@ -8,7 +8,7 @@ import ./budget { Verdict }
 import ./climate { Samples }
 import ./fade_model
 import ./report
-import ./route { Route, UnknownRegion, are_exposures_of }
+import ./route { Route, UnknownRegion, are_sites_of }
 
 // Reports a hybrid E-band route's yearly unavailability against its budget.
 data Options {
@@ -32,10 +32,10 @@ claim before climate.of(kept) {
 }
 
 // What's assessed is the route that was read, with all of its hops in order and its own budget.
-claim before budget.assess(exposures, allowed) {
+claim before budget.assess(sites, allowed) {
   any read<Route> returned planned {
     any climate.of returned rain {
-      allowed == planned.budget_s and are_exposures_of(exposures, planned.hops, rain)
+      allowed == planned.budget_s and are_sites_of(sites, planned.hops, rain)
     }
   }
 }
@@ -63,11 +63,11 @@ fn run(options: Options) -> Verdict {
   // Asking the model about a region takes most of a run's time, so only the route's are kept.
   samples.regions.retain((name, _) => planned.hops.any(hop => hop.region == name))
   rain = climate.of(samples)
-  exposures = planned.exposures(rain) catch UnknownRegion(e) {
+  sites = planned.sites(rain) catch UnknownRegion(e) {
     fail Failure.bad_input("{options.samples} has no region {e.region}, which hop {e.hop} is in")
   }
 
-  assessment = budget.assess(exposures, planned.budget_s)
+  assessment = budget.assess(sites, planned.budget_s)
   io.write_stdout(report.text(planned, assessment)) catch e {
     fail Failure.lost_output("the report is incomplete: {e}")
   }

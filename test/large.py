@@ -13,8 +13,13 @@ YEARS = 1000
 rng = random.Random(1)
 
 
-def make_event():
-    return {"depth_db_per_km": rng.randint(1, 400) / 10, "duration_s": rng.lognormvariate(3, 1.5)}
+def make_regions(make_depth):
+    def make_event():
+        return {"depth_db_per_km": make_depth(), "duration_s": rng.lognormvariate(3, 1.5)}
+
+    return {
+        name: {"years": YEARS, "events": [make_event() for _ in range(100_000)]} for name in "KLM"
+    }
 
 
 def make_hop(number):
@@ -49,25 +54,31 @@ def long_seconds_by_depth(events):
     return totals
 
 
-regions = {name: {"years": YEARS, "events": [make_event() for _ in range(100_000)]} for name in "KLM"}
-hops = [make_hop(number) for number in range(1000)]
-with open("samples.json", "w") as file:
-    json.dump({"regions": regions}, file)
-with open("route.json", "w") as file:
-    json.dump({"budget_s": 300, "hops": hops}, file)
+def check(regions, hop_count):
+    hops = [make_hop(number) for number in range(hop_count)]
+    with open("samples.json", "w") as file:
+        json.dump({"regions": regions}, file)
+    with open("route.json", "w") as file:
+        json.dump({"budget_s": 300, "hops": hops}, file)
 
-ran = subprocess.run(
-    [os.environ["PROGRAM"], "route.json", "samples.json"], capture_output=True, text=True
-)
-assert ran.returncode == 1, (ran.returncode, ran.stderr)
-lines = ran.stdout.splitlines()
-reported = [float(line.split()[4]) for line in lines[1 : len(hops) + 1]]
+    ran = subprocess.run(
+        [os.environ["PROGRAM"], "route.json", "samples.json"], capture_output=True, text=True
+    )
+    assert ran.returncode == 1, (ran.returncode, ran.stderr)
+    lines = ran.stdout.splitlines()
+    reported = [float(line.split()[4]) for line in lines[1 : len(hops) + 1]]
 
-by_region = {name: long_seconds_by_depth(region["events"]) for name, region in regions.items()}
-for hop, seconds in zip(hops, reported, strict=True):
-    measured = measured_seconds(hop, by_region[hop["region"]])
-    assert measured - 0.01 <= seconds <= measured * 1.02 + 0.01, (hop, seconds, measured)
+    by_region = {name: long_seconds_by_depth(region["events"]) for name, region in regions.items()}
+    for hop, seconds in zip(hops, reported, strict=True):
+        measured = measured_seconds(hop, by_region[hop["region"]])
+        assert measured - 0.01 <= seconds <= measured * 1.02 + 0.01, (hop, seconds, measured)
 
-assert 0 in reported and max(reported) > 1000, "the route should have both safe and weak hops"
-assert lines[len(hops) + 1].split()[:2] == ["Route", f"{sum(reported):.2f}"]
-assert f"(hop-{reported.index(max(reported))}) spends the most" in ran.stdout
+    assert 0 in reported and max(reported) > 1000, "the route should have both safe and weak hops"
+    assert lines[len(hops) + 1].split()[:2] == ["Route", f"{sum(reported):.2f}"]
+    assert f"(hop-{reported.index(max(reported))}) spends the most" in ran.stdout
+
+
+check(make_regions(lambda: rng.randint(1, 400) / 10), hop_count=1000)
+
+# Here no two fades have the same depth, so each hop meets tens of thousands of depths.
+check(make_regions(lambda: rng.uniform(0, 40)), hop_count=50)
