@@ -61,7 +61,8 @@ fn run(options: Options) -> Verdict {
   var samples = read<Samples>(options.samples)
 
   // Asking the model about a region takes most of a run's time, so only the route's are kept.
-  samples.regions.retain((name, _) => planned.hops.any(hop => hop.region == name))
+  on_route = Set.of(planned.hops.map(hop => hop.region))
+  samples.regions.retain((name, _) => on_route.has(name))
   rain = climate.of(samples)
   sites = planned.sites(rain) catch UnknownRegion(e) {
     fail Failure.bad_input("{options.samples} has no region {e.region}, which hop {e.hop} is in")
