@@ -32,3 +32,34 @@ test "deeper rain never needs less margin" (link: Link, a: Depth, b: Depth) {
 test "the longest hop in the deepest rain is in range" {
   expect needs(1000, 1000, each(11, 13, 15, 18, 23), 1).eband == 1_000_000
 }
+
+// ITU-R P.838-3 also gives k and alpha as curves in the logarithm of the frequency. Each is a line
+// plus a sum of bells, which are listed as (height, center, width).
+fn curve(ghz: Int, slope: F64, offset: F64, bells: [(F64, F64, F64)]) -> F64 {
+  x = F64(ghz).log10()
+  bumps = bells.sum(((height, center, width)) => height * (-((x - center) / width).powi(2)).exp())
+  bumps + slope * x + offset
+}
+
+test "the power laws agree with the curves for vertical polarization" {
+  ghz = each(11, 13, 15, 18, 23, 80)
+  log_k = curve(ghz, -0.16398, 0.63297, [
+    (-3.80595, 0.56934, 0.81061),
+    (-3.44965, -0.22911, 0.51059),
+    (-0.39902, 0.73042, 0.11899),
+    (0.50167, 1.07319, 0.27195),
+  ])
+
+  alpha = curve(ghz, -0.053739, 0.83433, [
+    (-0.07771, 2.33840, -0.76284),
+    (0.56727, 0.95545, 0.54039),
+    (-0.20238, 1.14520, 0.26809),
+    (-48.2991, 0.791669, 0.116226),
+    (48.5833, 0.791459, 0.116479),
+  ])
+
+  // The laws are rounded to at least four digits.
+  law = if ghz == 80 { eband_law } else { power_law(ghz) else panic("it's a fallback band") }
+  expect (law.k / F64(10.0).pow(log_k) - 1.0).abs() < 0.0005
+  expect (law.alpha - alpha).abs() < 0.00005
+}
