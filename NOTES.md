@@ -10,14 +10,20 @@ SPEC.md leaves these open. Each has the answer that the program uses today.
 2. **How does a fade on one band relate to the other, and to a hop's length?** Sample depths are in
    dB per km at 80 GHz. The same rain is taken to fall on the whole hop and on both bands, which
    overstates the fades of long hops. The fallback's fade follows from the ITU-R P.838-3 power laws
-   for vertical polarization. Their coefficients were entered without the Recommendation to hand, so
-   check the table in src/bands.stet against it.
+   for vertical polarization. Their coefficients agree with its curves, but both were entered
+   without the Recommendation to hand, so check the table in src/bands.stet against it.
 3. **What is a sample event?** One fade, listed once, and taken to hold its depth for all of its
    duration. It isn't one row for each level that the fade crossed.
 4. **Should samples under ten seconds shape the fit?** They're left out. In the fit they would widen
    the distribution, and so a short fade could add to unavailability.
 5. **Is "bring it within budget" about the hop or the route?** The route, when the worst hop can do
    that alone. Otherwise the margin brings that hop down to an equal share of the budget.
+6. **Should a run stop if the model's time is far from the sample's own?** It doesn't. A faulty model
+   that said no fade ever comes would pass the checks, and every route would be within its budget.
+   Stopping outside the range given below would catch that, but would also refuse a model that's
+   fitted another way.
+7. **Should a hop's total be rounded up?** It's rounded to the nearest 0.01 s before the hops are
+   added, so a route can be called within a budget that it's over by up to 0.005 s for each hop.
 
 ## Rules that must always hold
 1. A fade shorter than ten seconds never adds to unavailability, however deep it is.
@@ -43,8 +49,8 @@ SPEC.md leaves these open. Each has the answer that the program uses today.
 - Fitted durations are rounded up to three significant digits, or by up to a quarter if they're over
   a year, and totals to the nearest 0.01 s.
 - A fit keeps its samples' mean and geometric mean, and predicts no fade shorter than their shortest.
-  So a total is at least the time that was measured: about 1% more for a large log-normal sample,
-  and up to 17% more for a lopsided one.
+  So, apart from rounding, a total is at least the time that was measured: about 1% more for a large
+  log-normal sample, and up to 17% more for a lopsided one.
 - If hops tie for worst, the first is named. If no hop is ever down, none is.
 - A hop in a region that the samples don't list is refused. A region with no events has no outage.
 - Unknown or repeated JSON fields are refused. So are negative numbers, a route with no hops, and

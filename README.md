@@ -23,8 +23,9 @@ Building takes Python 3.11 or later and a C compiler. Keep the folder main.forei
       an E-band margin of 67.20 dB (now 26.00 dB)
       a fallback margin of 28.57 dB (now 22.00 dB)
 
-It exits with 0 if the route is within its budget, 1 if it's over, 2 for input that can't be used,
-3 if the report couldn't be written, and 101 if the model's answers fail their checks.
+It exits with 0 if the route is within its budget, 1 if it's over, 2 for input that can't be used or
+a model that can't start, 3 if the report couldn't be written, and 101 if the model crashes or its
+answers fail their checks.
 
 **The route** has `budget_s`, the seconds of unavailability allowed each year, and a list of `hops`:
 
@@ -41,7 +42,8 @@ It exits with 0 if the route is within its budget, 1 if it's over, 2 for input t
 **The samples** have `regions`, each with the `years` that were observed and a list of `events`. An
 event is one fade, with its `depth_db_per_km` at 80 GHz and its `duration_s`. The example's events are
 made up, so plan with your own. The model knows no fade deeper than your deepest event: a hop at
-0.00 s is clear of the sample, and may still meet rarer rain. NOTES.md has the radio assumptions.
+0.00 s is down for under 0.005 s a year in the sample's rain, and may still meet rarer rain. NOTES.md
+has the radio assumptions.
 
 ## How sure it is
 The proofs start from the route and the samples as they were read, and are about runs that finish.
@@ -76,8 +78,8 @@ breaks the model in each of these ways to show that. An answer that's wrong but 
 - The fit, and turning its shares into seconds without counting any short fades that it predicts.
   So are dividing that time among the depths that share the fit, and how near it stays to the time
   that was measured.
-- The power law for the fallback's fade. Its tests use the same coefficients as the program, so they
-  don't show that those are the ITU's (NOTES.md, question 2).
+- The power law for the fallback's fade. Its coefficients are compared with the curves that they're
+  rounded from, but neither has been checked against the ITU's text (NOTES.md, question 2).
 - Reading the command line and the files, and that valid ones get a report.
 - The rest of the report: that the table, the advice and the verdict's figures show the numbers that
   were worked out.
