@@ -1,29 +1,9 @@
 # Notes
 
 ## Open questions
-SPEC.md leaves these open. Each has the answer that the program uses today.
-
-1. **What does the share of traffic that must survive do?** It raises the fallback's threshold, since
-   more traffic needs a denser modulation. The fallback's margin is taken to be quoted at QPSK, which
-   carries a fifth of the traffic, and each further tenth costs 3 dB, up to all of it at 1024-QAM.
-   Real radios differ. The share never weights the seconds: a hop is either up or down.
-2. **How does a fade on one band relate to the other, and to a hop's length?** Sample depths are in
-   dB per km at 80 GHz. The same rain is taken to fall on the whole hop and on both bands, which
-   overstates the fades of long hops. The fallback's fade follows from the ITU-R P.838-3 power laws
-   for vertical polarization. Their coefficients agree with its curves, but both were entered
-   without the Recommendation to hand, so check the table in src/bands.stet against it.
-3. **What is a sample event?** One fade, listed once, and taken to hold its depth for all of its
-   duration. It isn't one row for each level that the fade crossed.
-4. **Should samples under ten seconds shape the fit?** They're left out. In the fit they would widen
-   the distribution, and so a short fade could add to unavailability.
-5. **Is "bring it within budget" about the hop or the route?** The route, when the worst hop can do
-   that alone. Otherwise the margin brings that hop down to an equal share of the budget.
-6. **Should a run stop if the model's time is far from the sample's own?** It doesn't. A faulty model
-   that said no fade ever comes would pass the checks, and every route would be within its budget.
-   Stopping outside the range given below would catch that, but would also refuse a model that's
-   fitted another way.
-7. **Should a hop's total be rounded up?** It's rounded to the nearest 0.01 s before the hops are
-   added, so a route can be called within a budget that it's over by up to 0.005 s for each hop.
+None. But **the rain coefficients haven't been checked against the printed table.** They agree with
+the curves of ITU-R P.838-3, but both were entered without the Recommendation to hand, so check the
+table in src/bands.stet against it.
 
 ## Rules that must always hold
 1. A fade shorter than ten seconds never adds to unavailability, however deep it is.
@@ -36,8 +16,31 @@ SPEC.md leaves these open. Each has the answer that the program uses today.
 8. The time at each sampled depth is counted once. None is lost or doubled.
 9. A hop is judged by its own region, length, band and share, with each margin on its own band.
 10. The exit code and the report agree on whether the route is within its budget.
+11. No allowed plan beats the one that I'm given, and mine never costs more than I allowed. A plan
+    within budget beats one that's over. Within budget, the cheaper wins, and then the lower total.
+    Over it, the lower total wins, and then the cheaper. If they still tie, the first hop where they
+    differ decides: leaving it alone wins, and then the upgrade that's listed first.
+12. If I edit the route as the plan says and run it without `--plan`, I get the planned total and
+    the same exit code.
+13. Without `--plan`, valid upgrades change nothing.
 
 ## Other rules
+- The share of traffic that must survive raises the fallback's threshold, since more traffic needs a
+  denser modulation. The fallback's margin is taken to be quoted at QPSK, which carries a fifth of
+  the traffic, and each further tenth costs 3 dB, up to all of it at 1024-QAM. Real radios differ.
+  The share never weights the seconds: a hop is either up or down.
+- The same rain is taken to fall on the whole hop and on both bands, which overstates the fades of
+  long hops. The fallback's fade follows from the ITU-R P.838-3 power laws for vertical polarization.
+- A sample event is one fade, listed once, and taken to hold its depth for all of its duration. It
+  isn't one row for each level that the fade crossed.
+- Samples under ten seconds are left out of the fit, since they would widen it.
+- The advised margin brings the route within budget, when the worst hop can do that alone. Otherwise
+  it brings that hop down to an equal share of the budget.
+- A run doesn't stop if the model's time is far from the sample's own. So a faulty model that said
+  no fade ever comes would pass the checks, and every route would be within its budget.
+- A hop's total is rounded to the nearest 0.01 s before the hops are added, so a route can be called
+  within a budget that it's over by up to 0.005 s for each hop. Each leg of a relay is rounded in
+  the same way before the legs are added.
 - A year is 365 days. A total that would be more is reported as one year.
 - Hops are taken never to be down at the same time, which is the worst case for a route.
 - A fade of exactly ten seconds counts. A fade exactly as deep as the margin leaves the band up. A
@@ -47,7 +50,7 @@ SPEC.md leaves these open. Each has the answer that the program uses today.
   places. Fades whose depths round up to the same 0.1 dB/km share a fit, and its time is divided
   among them in proportion to their measured time.
 - Fitted durations are rounded up to three significant digits, or by up to a quarter if they're over
-  a year, and totals to the nearest 0.01 s.
+  a year.
 - A fit keeps its samples' mean and geometric mean, and predicts no fade shorter than their shortest.
   So, apart from rounding, a total is at least the time that was measured: about 1% more for a large
   log-normal sample, and up to 17% more for a lopsided one.
@@ -57,3 +60,10 @@ SPEC.md leaves these open. Each has the answer that the program uses today.
   values that no real path has: a hop over 1000 km, a fade over 1000 dB/km, or a fade or a budget
   over a year.
 - Budgets and margins may have two decimal places, lengths three and shares six.
+- Plans are compared by their route totals as shown, so all that reach a year tie. If no allowed plan
+  gets the route below a year, nothing is bought.
+- A hop with an empty list of upgrades isn't one of the 50 that may list any.
+- An upgrade may change nothing, or make its hop worse. It's accepted, and never bought. A field
+  that's null is refused, as it is in a hop.
+- A refusal names an upgrade by its place, counted from 0, as in `hops[1].upgrades[0].cost`. Of two
+  upgrades with the same name, the later is at fault. Names are compared exactly.

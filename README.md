@@ -79,7 +79,7 @@ breaks the model in each of these ways to show that. An answer that's wrong but 
   So are dividing that time among the depths that share the fit, and how near it stays to the time
   that was measured.
 - The power law for the fallback's fade. Its coefficients are compared with the curves that they're
-  rounded from, but neither has been checked against the ITU's text (NOTES.md, question 2).
+  rounded from, but neither has been checked against the ITU's text (see NOTES.md).
 - Reading the command line and the files, and that valid ones get a report.
 - The rest of the report: that the table, the advice and the verdict's figures show the numbers that
   were worked out.
