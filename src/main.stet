@@ -4,11 +4,13 @@
 import cli
 import io
 import json { Json }
+import system
 import ./budget { Verdict }
 import ./climate { Samples }
 import ./fade_model
 import ./report
 import ./route { Route, UnknownRegion, are_sites_of }
+import ./upgrade
 
 // Reports a hybrid E-band route's yearly unavailability against its budget.
 data Options {
@@ -53,11 +55,25 @@ claim never uses Stdout except [io.write_stdout, cli.read, cli.report]
 
 fn read<T: Json + Owned>(file: cli.File) -> T {
   bytes = io.read(file.path()) catch e { fail Failure.bad_input("{e}") }
-  json.decode_strict<T>(bytes) catch e { fail Failure.bad_input("{file}: {e}") }
+  json.decode_strict<T>(bytes) catch e { fail Failure.bad_input("{file}: {refusal(e)}") }
+}
+
+// The usual message may leave out an unknown field's name, which an upgrade's has to give.
+fn refusal(e: json.Error) -> LogLine {
+  if e.path.starts_with("hops[") and e.path.contains("].upgrades[") {
+    system.unquoted_line(e.public_message())
+  } else {
+    "{e}"
+  }
 }
 
 fn run(options: Options) -> Verdict {
   planned = read<Route>(options.route)
+  upgrade.check_all(planned.hops) catch e {
+    place = "hops[{e.hop}].upgrades[{e.upgrade}].{e.fault.field}"
+    fail Failure.bad_input("{options.route}: {place}, in upgrade {e.name}: {e.fault.message}")
+  }
+
   var samples = read<Samples>(options.samples)
 
   // Asking the model about a region takes most of a run's time, so only the route's are kept.

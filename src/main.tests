@@ -183,6 +183,78 @@ test "what's missing or misspelled is refused, and never counted as no outage" w
   })
 }
 
+// These go on Mill, which is 2.5 km long.
+fn with_upgrades(upgrades: Str) -> Text {
+  two_hops.replace(`"fallback_ghz": 15`, `"fallback_ghz": 15, "upgrades": [` + upgrades + "]")
+}
+
+const two_upgrades = `
+  {"name": "Dish", "cost": 100000},
+  {"name": "Relay", "cost": 1, "eband_margin_db": 50, "fallback_margin_db": 20,
+    "fallback_share": 0.3, "fallback_ghz": 11, "legs_km": [1.2, 1.3]}
+  `
+
+test "upgrades change nothing in the usual report" with scenarios {
+  with_tool(() => {
+    for upgrades in ["", two_upgrades] {
+      expect run_on(with_upgrades(upgrades)) == run_on(two_hops)
+    }
+  })
+}
+
+// Each row spoils the second of `two_upgrades`.
+table BadUpgrade | good: Str                   | bad: Str     | field: Str           | message: Str {
+  free           | `: 1,`                      | `: 0,`       | "cost"               | ": must be 1 to 100000"
+  dear           | `: 1,`                      | `: 100001,`  | "cost"               | ": must be 1 to 100000"
+  fraction       | `: 1,`                      | `: 1.5,`     | "cost"               | ": must be a whole number"
+  no_cost        | `"cost": 1,`                | ""           | "cost"               | ": is needed"
+  no_name        | `"name": "Relay",`          | ""           | "name"               | ": is needed"
+  eband          | `: 50`                      | `: -1`       | "eband_margin_db"    | ": can't be negative"
+  null           | `: 50`                      | `: null`     | "eband_margin_db"    | ": is null"
+  fallback       | `: 20`                      | `: -1`       | "fallback_margin_db" | ": can't be negative"
+  share          | `0.3`                       | `1.1`        | "fallback_share"     | ": must be 0 to 1"
+  band           | `: 11`                      | `: 12`       | "fallback_ghz"       | ": must be 11, 13, 15, 18 or 23"
+  one_leg        | `1.2, 1.3`                  | `3`          | "legs_km"            | ": must have two to four lengths"
+  five_legs      | `1.2`                       | `1, 1, 1, 1` | "legs_km"            | ": must have two to four lengths"
+  empty_leg      | `1.2`                       | `2, 0`       | "legs_km[1]"         | ": must be above 0 and at most 1000"
+  short_legs     | `1.2`                       | `1.199`      | "legs_km"            | ", in upgrade Relay: must add up to at least the hop's length"
+  same_name      | `Relay`                     | `Dish`       | "name"               | ", in upgrade Dish: is already used by another upgrade of this hop"
+  no_margin      | `"fallback_margin_db": 20,` | ""           | "fallback_margin_db" | ", in upgrade Relay: is needed with fallback_ghz"
+  unknown        | `"legs_km"`                 | `"region"`   | "region"             | ": line 7: the name at column 46 isn't allowed here"
+}
+
+test "a bad upgrade is refused by its place and field" with scenarios {
+  with_tool(() => {
+    for row in BadUpgrade.all {
+      expect run_on(with_upgrades(two_upgrades.replace(row.good, row.bad)))
+        == refused("route: \"hops[1].upgrades[1].{row.field}\"{row.message}")
+    }
+  })
+}
+
+// Each hop has this many upgrades, and they have the same names as the other hops' do.
+fn route_with_upgrade_counts(counts: [Size]) -> Text {
+  hops = counts.map(count => {
+    upgrades = List.filled_by(count, k => "\{\"name\": \"u{k}\", \"cost\": 1}")
+    """
+      \{"name": "hop", "region": "dry", "length_km": 1, "eband_margin_db": 0,
+      "fallback_margin_db": 0, "fallback_share": 0, "upgrades": [{upgrades.join(", ")}]}
+      """
+  })
+
+  "\{\"budget_s\": 0, \"hops\": [{hops.join(", ")}]}"
+}
+
+test "fifty hops may have ten upgrades each, and no more" with scenarios {
+  with_tool(() => {
+    expect run_on(route_with_upgrade_counts(List.filled(50, Size(10)) + [0])).exit_code == 0
+    expect run_on(route_with_upgrade_counts(List.filled(51, Size(1))))
+      == refused(`route: "hops": must have at most 50 hops that list upgrades`)
+    expect run_on(route_with_upgrade_counts([10, 11]))
+      == refused(`route: "hops[1].upgrades": must have at most 10 upgrades`)
+  })
+}
+
 test "a wrong command line doesn't exit as a verdict would" with scenarios {
   with_tool(() => {
     for arguments in ["", "route", "route samples more", "route samples --fast"] {

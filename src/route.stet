@@ -3,11 +3,16 @@ import json { Json }
 import ./bands { FallbackGhz, Length, Link, Share, is_fade_in }
 import ./climate { Climate, Rain }
 import ./outage { Fade, Margin, Margins }
+import ./upgrade { Upgrades }
 import ./year { Seconds }
 
 // The route file.
 pub data Route is Json { budget_s: Seconds, hops: Hops }
-pub type Hops = List<Hop> where it.size > 0, "must have at least one hop"
+
+pub type Hops = SomeHops
+  where it.count(hop => hop.upgrades.size > 0) <= 50, "must have at most 50 hops that list upgrades"
+
+pub type SomeHops = List<Hop> where it.size > 0, "must have at least one hop"
 
 pub data Hop is Json {
   name: Text,
@@ -17,6 +22,7 @@ pub data Hop is Json {
   fallback_margin_db: Margin,
   fallback_share: Share,
   fallback_ghz: FallbackGhz = 18,
+  upgrades: Upgrades = [],
 }
 
 // All that a hop's unavailability depends on. The hops in a region borrow the same rain.
