@@ -1,8 +1,9 @@
-// The upgrades that a planner lists for a hop.
+// The upgrades that a planner lists for a hop, and what each would make of it.
 import json { Json }
-import ./bands { FallbackGhz, Length, Share }
-import ./outage { Margin }
-import ./route { Hop }
+import ./bands { FallbackGhz, Length, Link, Share }
+import ./outage { Margin, Margins }
+import ./route { Hop, Site }
+import ./year { Seconds }
 
 // What an upgrade leaves out stays as its hop has it.
 pub data Upgrade {
@@ -48,4 +49,28 @@ fn Upgrade.fault(self, hop_length: Length, earlier: [Upgrade]) -> Fault? {
   if @fallback_ghz is not none and @fallback_margin_db is none { return :no_margin }
   if @legs_km is some(legs) and legs.sum(leg => leg.units) < hop_length.units { return :legs_short }
   none
+}
+
+// The hop's unavailability with this upgrade. Its legs add up just as a route's hops do.
+pub fn Upgrade.seconds_at(self, site: Site) -> Seconds {
+  outage.of_route(@legs(site).map(leg => outage.of_hop(leg.exposure().fades, leg.margins)))
+}
+
+// The hops that take this one's place. There's only one unless the upgrade adds relay sites.
+fn Upgrade.legs(self, site: Site) -> List<Site> {
+  from site
+
+  lengths: List<Length> = @legs_km else [site.link.length]
+  lengths.map(length => Site {
+    rains: site.rains,
+    link: Link {
+      length,
+      fallback_ghz: @fallback_ghz else site.link.fallback_ghz,
+      surviving_share: @fallback_share else site.link.surviving_share,
+    },
+    margins: Margins {
+      eband: @eband_margin_db else site.margins.eband,
+      fallback: @fallback_margin_db else site.margins.fallback,
+    },
+  })
 }
