@@ -1,24 +1,32 @@
-// outage-budget ROUTE SAMPLES
+// outage-budget [--plan [--max-cost N]] ROUTE SAMPLES
 //
-// Reads a route and sample fade events, and reports the route's yearly unavailability.
+// Reads a route and sample fade events, and reports the route's yearly unavailability, or which
+// of its upgrades to buy.
 import cli
 import io
 import json { Json }
 import system
-import ./budget { Verdict }
+import ./budget
 import ./climate { Samples }
 import ./fade_model
+import ./plan
+import ./plan_report
 import ./report
 import ./route { Route, UnknownRegion, are_sites_of }
+import ./search { Money }
 import ./upgrade
 
 // Reports a hybrid E-band route's yearly unavailability against its budget.
 data Options {
   route: cli.File,    // the budget and the hops, as JSON
   samples: cli.File,  // each rain region's sample fade events, as JSON
-}
+  plan: Bool,         // choose the cheapest upgrades that meet the budget
+  max_cost: Money?,   // with --plan, spend no more than N
+} where plan or max_cost is none, "--max-cost needs --plan"
 
-Options is cli.Cli { route as "ROUTE", samples as "SAMPLES" }
+Options is cli.Cli {
+  route as "ROUTE", samples as "SAMPLES", max_cost as "--max-cost N"
+}
 
 type Failure = bad_input(LogLine) | lost_output(LogLine)
 
@@ -67,7 +75,8 @@ fn refusal(e: json.Error) -> LogLine {
   }
 }
 
-fn run(options: Options) -> Verdict {
+// Returns whether the route, as reported, is within its budget.
+fn run(options: Options) -> Bool {
   planned = read<Route>(options.route)
   upgrade.check_all(planned.hops) catch e {
     place = "hops[{e.hop}].upgrades[{e.upgrade}].{e.fault.field}"
@@ -84,12 +93,19 @@ fn run(options: Options) -> Verdict {
     fail Failure.bad_input("{options.samples} has no region {e.region}, which hop {e.hop} is in")
   }
 
-  assessment = budget.assess(sites, planned.budget_s)
-  io.write_stdout(report.text(planned, assessment)) catch e {
-    fail Failure.lost_output("the report is incomplete: {e}")
+  if options.plan {
+    chosen = plan.make(planned.hops, sites, planned.budget_s, options.max_cost)
+    print(plan_report.text(planned, chosen))
+    return chosen.verdict is :within(_)
   }
 
-  assessment.verdict
+  assessment = budget.assess(sites, planned.budget_s)
+  print(report.text(planned, assessment))
+  assessment.verdict is :within(_)
+}
+
+fn print(text: Str) {
+  io.write_stdout(text) catch e { fail Failure.lost_output("the report is incomplete: {e}") }
 }
 
 fn main() -> u8 {
@@ -106,15 +122,12 @@ fn main() -> u8 {
   claim if result <= 1 { cli.read<Options> failed _ or io.write_stdout returned _ }
 
   options = cli.read<Options>("outage-budget") catch e { return cli.report(e) }
-  verdict = run(options) catch failure {
+  is_within = run(options) catch failure {
     return match failure {
       :bad_input(message) => io.report(2, "outage-budget: {message}")
       :lost_output(message) => io.report(3, "outage-budget: {message}")
     }
   }
 
-  match verdict {
-    :within(_) => 0
-    :over(_, _) => 1
-  }
+  if is_within { 0 } else { 1 }
 }

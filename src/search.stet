@@ -6,6 +6,8 @@
 import ./upgrade { Cost }
 import ./year { Seconds }
 
+pub type Money = Int where it >= 0, "can't be negative"
+
 // A hop's unavailability as it is, and with each of its upgrades in the order they're listed.
 pub data Menu { now: Seconds, offers: Offers }
 pub type Offers = List<Offer> where it.size <= 10
@@ -19,7 +21,7 @@ pub type Pick = u8
 
 pub data Found {
   choices: List<Choice>,
-  enough: Size?,  // The cost of the cheapest plan within budget, whether or not it's allowed.
+  enough: Money?,  // The cost of the cheapest plan within budget, whether or not it's allowed.
 }
 
 fn Menu.choice(self, pick: Pick) -> Choice {
@@ -28,7 +30,7 @@ fn Menu.choice(self, pick: Pick) -> Choice {
   Choice { pick, cost: offer.cost, seconds: offer.seconds }
 }
 
-pub fn best(menus: [Menu], budget: Seconds, max_cost: Size?) -> Found {
+pub fn best(menus: [Menu], budget: Seconds, max_cost: Money?) -> Found {
   savings = Savings.of(menus)
 
   // Buy as much as meets the budget, or else as much as still helps.
@@ -46,7 +48,7 @@ type Savings {
   picks: List<List<Pick>>,
 }
 
-fn for_money<T: Plain>(items: [T], money: Size) -> T { items[min(money, items.size - 1)] }
+fn for_money<T: Plain>(items: [T], money: Money) -> T { items[min(money, items.size - 1)] }
 
 // The last hop is added first, so that `spend` can start at the first hop, which settles ties.
 fn Savings.of(menus: [Menu]) -> Savings {
@@ -74,7 +76,7 @@ fn add_hop(menu: Menu, edit saved: List<Int>) -> List<Pick> {
 }
 
 // Returns the first of the picks that save most, and what it saves together with the later hops.
-fn best_pick(menu: Menu, saved_later: [Int], money: Size) -> (Pick, Int) {
+fn best_pick(menu: Menu, saved_later: [Int], money: Money) -> (Pick, Int) {
   var pick: Pick = 0, most = saved_later[money]
   for k, offer in menu.offers {
     if offer.cost > money { continue }
@@ -89,12 +91,12 @@ fn best_pick(menu: Menu, saved_later: [Int], money: Size) -> (Pick, Int) {
 }
 
 // The least route total that this much can buy. As in the report, it's at most a year.
-fn Savings.total_with(self, money: Size) -> Int {
+fn Savings.total_with(self, money: Money) -> Int {
   min(@now - for_money(@saved, money), year.seconds_in_year * 100)
 }
 
 // The least money that brings the route total down to `goal`, if any does.
-fn Savings.cheapest_for(self, goal: Int) -> Size? {
+fn Savings.cheapest_for(self, goal: Int) -> Money? {
   for money in 0..@saved.size {
     if @total_with(money) <= goal { return money }
   }
@@ -102,7 +104,7 @@ fn Savings.cheapest_for(self, goal: Int) -> Size? {
   none
 }
 
-fn Savings.spend(self, menus: [Menu], money: Size) -> List<Choice> {
+fn Savings.spend(self, menus: [Menu], money: Money) -> List<Choice> {
   var choices = List<Choice>(), left = money
   for i, menu in menus {
     choice = menu.choice(for_money(@picks[i], left))

@@ -76,7 +76,7 @@ test "the search agrees with trying every plan" (
     menu(hop.now * step, offers.map(((cost, steps)) => (Int(cost), steps * step)))
   })
 
-  found = best(menus, Seconds(budget), purse.map(most => Size(most)))
+  found = best(menus, Seconds(budget), purse.map(most => Money(most)))
   expect picks_of(found) == expected.picks
   expect found.choices.sum(choice => choice.cost) == expected.cost
   expect found.enough.map(cost => Int(cost))

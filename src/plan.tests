@@ -1,0 +1,272 @@
+// These tests run the real main with --plan, and the real Python model, on a simulated machine.
+import server/scenarios { CommandResult, run_command, start_command, write_file }
+import ./main as tool
+
+const samples = `
+  {"regions": {"coast": {"years": 1, "events": [
+    {"depth_db_per_km": 10, "duration_s": 600},
+    {"depth_db_per_km": 15, "duration_s": 300},
+    {"depth_db_per_km": 20, "duration_s": 120},
+    {"depth_db_per_km": 25, "duration_s": 60},
+    {"depth_db_per_km": 30, "duration_s": 30},
+    {"depth_db_per_km": 60, "duration_s": 9}]}}}
+  `
+
+const three_hops = `
+  {"budget_s": 315.36, "hops": [
+  {"name": "Harbor", "length_km": 2, "region": "coast",
+    "eband_margin_db": 32, "fallback_margin_db": 8, "fallback_share": 0.2, "upgrades": [
+    {"name": "Big dish", "cost": 900, "eband_margin_db": 44},
+    {"name": "High power", "cost": 2500, "eband_margin_db": 50}]},
+  {"name": "Ridge", "length_km": 4, "region": "coast",
+    "eband_margin_db": 26, "fallback_margin_db": 22, "fallback_share": 0.5, "upgrades": [
+    {"name": "Less traffic", "cost": 400, "fallback_share": 0.2},
+    {"name": "11 GHz", "cost": 3000, "fallback_ghz": 11, "fallback_margin_db": 34}]},
+  {"name": "Mill", "length_km": 3, "region": "coast",
+    "eband_margin_db": 29, "fallback_margin_db": 21, "fallback_share": 0.2}]}
+  `
+
+fn with_tool(scene: fn()) { scenarios.run(tool.main, autostart: false, scene) }
+
+fn run_on(options: Str, route_json: Str, samples_json: Str = samples) -> CommandResult {
+  write_file("route", route_json)
+  write_file("samples", samples_json)
+  run_command("{options} route samples".trim())
+}
+
+test "the cheapest plan within budget is chosen" with scenarios {
+  stdout = """
+    Hop  Name    Upgrade       Cost  Now s/year  Planned s/year
+      1  Harbor  Big dish       900      210.00           90.00
+      2  Ridge   Less traffic   400      210.00           90.00
+      3  Mill    -                0       30.00           30.00
+         Route                 1300      450.00          210.00
+
+    With this plan the route is within its budget of 315.36 s a year, with 105.36 s to spare.
+
+    """
+
+  with_tool(() => {
+    expect run_on("--plan", three_hops) == CommandResult { stdout }
+  })
+}
+
+test "a plan that --max-cost keeps over budget says what would be enough" with scenarios {
+  stdout = """
+    Hop  Name    Upgrade       Cost  Now s/year  Planned s/year
+      1  Harbor  -                0      210.00          210.00
+      2  Ridge   Less traffic   400      210.00           90.00
+      3  Mill    -                0       30.00           30.00
+         Route                  400      450.00          330.00
+
+    With this plan the route is over its budget of 315.36 s a year by 14.64 s.
+    The cheapest plan within budget costs 1300.
+
+    """
+
+  with_tool(() => {
+    expect run_on("--plan --max-cost 1299", three_hops) == CommandResult { exit_code: 1, stdout }
+  })
+}
+
+test "when no choice is enough, the least total is bought as cheaply as it can be" with scenarios {
+  route_json = `
+    {"budget_s": 100, "hops": [
+    {"name": "Harbor", "length_km": 2, "region": "coast",
+      "eband_margin_db": 32, "fallback_margin_db": 8, "fallback_share": 0.2, "upgrades": [
+      {"name": "High power", "cost": 2500, "eband_margin_db": 50},
+      {"name": "Big dish", "cost": 2000, "eband_margin_db": 52}]},
+    {"name": "Ridge", "length_km": 4, "region": "coast",
+      "eband_margin_db": 26, "fallback_margin_db": 22, "fallback_share": 0.2, "upgrades": [
+      {"name": "Big dish", "cost": 900, "eband_margin_db": 38}]},
+    {"name": "Mill", "length_km": 3, "region": "coast",
+      "eband_margin_db": 29, "fallback_margin_db": 21, "fallback_share": 0.2}]}
+    `
+
+  stdout = """
+    Hop  Name    Upgrade   Cost  Now s/year  Planned s/year
+      1  Harbor  Big dish  2000      210.00           30.00
+      2  Ridge   -            0       90.00           90.00
+      3  Mill    -            0       30.00           30.00
+         Route             2000      330.00          150.00
+
+    With this plan the route is over its budget of 100.00 s a year by 50.00 s.
+    No choice of these upgrades is enough.
+
+    """
+
+  with_tool(() => {
+    expect run_on("--plan", route_json) == CommandResult { exit_code: 1, stdout }
+  })
+}
+
+test "a relay is judged leg by leg, and an upgraded hop at 0.00 s gets a warning" with scenarios {
+  route_json = `
+    {"budget_s": 100, "hops": [
+    {"name": "Moor", "length_km": 8, "region": "coast",
+      "eband_margin_db": 23, "fallback_margin_db": 30, "fallback_share": 0.2, "upgrades": [
+      {"name": "One relay", "cost": 9000, "legs_km": [3.5, 4.5], "fallback_margin_db": 31},
+      {"name": "Two relays", "cost": 20000, "legs_km": [2.7, 2.7, 2.6]}]},
+    {"name": "Ridge", "length_km": 4, "region": "coast",
+      "eband_margin_db": 26, "fallback_margin_db": 22, "fallback_share": 0.5, "upgrades": [
+      {"name": "11 GHz", "cost": 3000, "fallback_ghz": 11, "fallback_margin_db": 34}]}]}
+    `
+
+  stdout = """
+    Hop  Name   Upgrade     Cost  Now s/year  Planned s/year
+      1  Moor   One relay   9000      210.00           30.00
+      2  Ridge  11 GHz      3000      210.00            0.00
+         Route             12000      420.00           30.00
+
+    With this plan the route is within its budget of 100.00 s a year, with 70.00 s to spare.
+    Hop 2 (Ridge) may still meet rarer rain than the samples hold.
+
+    """
+
+  with_tool(() => {
+    expect run_on("--plan", route_json) == CommandResult { stdout }
+  })
+}
+
+test "of plans that tie, the one that leaves the first hop alone is chosen" with scenarios {
+  route_json = `
+    {"budget_s": 300, "hops": [
+    {"name": "East", "length_km": 2, "region": "coast",
+      "eband_margin_db": 32, "fallback_margin_db": 8, "fallback_share": 0.2, "upgrades": [
+      {"name": "Dish B", "cost": 900, "eband_margin_db": 44},
+      {"name": "Dish A", "cost": 900, "eband_margin_db": 40}]},
+    {"name": "West", "length_km": 2, "region": "coast",
+      "eband_margin_db": 32, "fallback_margin_db": 8, "fallback_share": 0.2, "upgrades": [
+      {"name": "Dish B", "cost": 900, "eband_margin_db": 44},
+      {"name": "Dish A", "cost": 900, "eband_margin_db": 40}]}]}
+    `
+
+  stdout = """
+    Hop  Name   Upgrade  Cost  Now s/year  Planned s/year
+      1  East   -           0      210.00          210.00
+      2  West   Dish B    900      210.00           90.00
+         Route            900      420.00          300.00
+
+    With this plan the route is within its budget of 300.00 s a year, with 0.00 s to spare.
+
+    """
+
+  with_tool(() => {
+    expect run_on("--plan --max-cost 900", route_json) == CommandResult { stdout }
+  })
+}
+
+test "of the cheapest plans within budget, the one with the least total is chosen" with scenarios {
+  route_json = `
+    {"budget_s": 510, "hops": [
+    {"name": "Small", "length_km": 2, "region": "coast",
+      "eband_margin_db": 32, "fallback_margin_db": 8, "fallback_share": 0.2, "upgrades": [
+      {"name": "Dish", "cost": 500, "eband_margin_db": 40}]},
+    {"name": "Large", "length_km": 2, "region": "coast",
+      "eband_margin_db": 20, "fallback_margin_db": 4, "fallback_share": 0.2, "upgrades": [
+      {"name": "Cheap", "cost": 300, "eband_margin_db": 30},
+      {"name": "Dear", "cost": 700, "eband_margin_db": 50}]},
+    {"name": "Twin", "length_km": 2, "region": "coast",
+      "eband_margin_db": 32, "fallback_margin_db": 8, "fallback_share": 0.2, "upgrades": [
+      {"name": "Dish", "cost": 400, "eband_margin_db": 40},
+      {"name": "Radio", "cost": 700, "eband_margin_db": 60}]}]}
+    `
+
+  stdout = """
+    Hop  Name   Upgrade  Cost  Now s/year  Planned s/year
+      1  Small  -           0      210.00          210.00
+      2  Large  Dear      700      510.00           30.00
+      3  Twin   -           0      210.00          210.00
+         Route            700      930.00          450.00
+
+    With this plan the route is within its budget of 510.00 s a year, with 60.00 s to spare.
+
+    """
+
+  with_tool(() => {
+    expect run_on("--plan", route_json) == CommandResult { stdout }
+  })
+}
+
+test "without --plan, the report is the usual one" with scenarios {
+  stdout = """
+    Hop  Name    Region  km  Down s/year  Of budget
+      1  Harbor  coast    2       210.00      66.6%
+      2  Ridge   coast    4       210.00      66.6%
+      3  Mill    coast    3        30.00       9.6%
+         Route                    450.00     142.7%
+
+    The route is over its budget of 315.36 s a year by 134.64 s.
+    Hop 1 (Harbor) spends the most.
+    To bring the route within budget, cut this hop to 75.36 s. Either will do:
+      an E-band margin of 50.00 dB (now 32.00 dB)
+      a fallback margin of 12.26 dB (now 8.00 dB)
+
+    """
+
+  with_tool(() => {
+    expect run_on("", three_hops) == CommandResult { exit_code: 1, stdout }
+  })
+}
+
+test "a new band without its margin is refused, with or without --plan" with scenarios {
+  with_tool(() => {
+    for options in ["", "--plan"] {
+      ran = run_on(options, three_hops.replace(`, "fallback_margin_db": 34`, ""))
+      expect ran.exit_code == 2 and ran.stdout.is_empty()
+      expect ran.stderr.contains(`"hops[1].upgrades[1].fallback_margin_db", in upgrade "11 GHz"`)
+    }
+  })
+}
+
+test "--max-cost is a whole number from 0 up, and needs --plan" with scenarios {
+  with_tool(() => {
+    for options in ["--max-cost 5", "--plan --max-cost -1", "--plan --max-cost 1.5"] {
+      ran = run_on(options, three_hops)
+      expect ran.exit_code == 2 and ran.stdout.is_empty() and ran.stderr.contains("--max-cost")
+    }
+
+    expect run_on("--plan --max-cost 0", three_hops).stdout
+      .contains("0      450.00          450.00")
+    for most in [1300, Int.max_value()] {
+      expect run_on("--plan --max-cost {most}", three_hops) == run_on("--plan", three_hops)
+    }
+  })
+}
+
+test "a hop that's at 0.00 s without an upgrade gets no warning" with scenarios {
+  with_tool(() => {
+    ran = run_on("--plan", three_hops.replace(`: 29,`, `: 90,`))
+    expect ran.stdout.contains("0        0.00            0.00\n")
+    expect ran.stdout.ends_with("s to spare.\n")
+  })
+}
+
+test "warnings come last and in route order, and names can't drive the terminal" with scenarios {
+  route_json = three_hops
+    .replace("315.36", "0")
+    .replace(`: 50}`, `: 60}`)
+    .replace("Harbor", `\u001b[2J`)
+    .replace("11 GHz", `\u001b[2J`)
+
+  with_tool(() => {
+    ran = run_on("--plan", route_json)
+    expect ran.exit_code == 1 and not ran.stdout.has(0x1b)
+    expect ran.stdout.ends_with("""
+      No choice of these upgrades is enough.
+      Hop 1 (\u{fffd}[2J) may still meet rarer rain than the samples hold.
+      Hop 2 (Ridge) may still meet rarer rain than the samples hold.
+
+      """)
+  })
+}
+
+test "a plan that can't be written is an error" with scenarios {
+  with_tool(() => {
+    write_file("route", three_hops)
+    write_file("samples", samples)
+    process = start_command("--plan route samples")
+    process.close_output()
+    expect process.wait_for_exit(1m) == 3
+  })
+}

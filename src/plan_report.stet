@@ -1,0 +1,62 @@
+// Words a plan of upgrades for the planner.
+import printf
+import unicode
+import ./plan { Plan, Verdict }
+import ./route { Route }
+import ./search { Money }
+import ./year { Seconds }
+
+pub fn text(route: Route, plan: Plan) -> Text {
+  hop_table(route, plan)
+    + "\n"
+    + verdict_lines(plan.verdict, route.budget_s)
+    + rarer_rain_lines(route, plan)
+}
+
+fn hop_table(route: Route, plan: Plan) -> Text {
+  var rows = List<List<Text>>()
+  rows.push(["Hop", "Name", "Upgrade", "Cost", "Now s/year", "Planned s/year"])
+  for i, hop in route.hops {
+    choice = plan.choices[i]
+    upgrade: Str = if choice.pick == 0 { "-" } else { hop.upgrades[choice.pick - 1].name }
+    rows.push([
+      "{i + 1}",
+      hop.name,
+      upgrade,
+      "{choice.cost}",
+      "{plan.hops_now[i]}",
+      "{choice.seconds}",
+    ])
+  }
+
+  rows.push(["", "Route", "", "{plan.cost}", "{plan.total_now}", "{plan.total}"])
+  unicode.format_table(rows, [:right, :left, :left, :right, :right, :right])
+}
+
+fn verdict_lines(verdict: Verdict, budget: Seconds) -> Text {
+  match verdict {
+    :within(spare) => "With this plan the route is within its budget of {budget} s a year, "
+      + "with {spare} s to spare.\n"
+    :over(excess, enough) =>
+      "With this plan the route is over its budget of {budget} s a year by {excess} s.\n"
+        + more_money_line(enough)
+  }
+}
+
+fn more_money_line(enough: Money?) -> Text {
+  cost = enough else return "No choice of these upgrades is enough.\n"
+  "The cheapest plan within budget costs {cost}.\n"
+}
+
+// The model knows no fade deeper than the samples', so 0.00 s isn't a promise.
+fn rarer_rain_lines(route: Route, plan: Plan) -> Text {
+  var lines = ""
+  for i, choice in plan.choices {
+    if choice.pick > 0 and choice.seconds == 0 {
+      name = printf.replace_control_chars(route.hops[i].name)
+      lines.add("Hop {i + 1} ({name}) may still meet rarer rain than the samples hold.\n")
+    }
+  }
+
+  lines
+}
