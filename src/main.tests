@@ -327,10 +327,12 @@ fn PlainHop.seconds_down(self, counts: FadeCounts) -> Int {
   seconds / plain_years(@region)
 }
 
-fn PlainHop.json(self) -> Text {
+fn PlainHop.json(self, upgrades: [PlainUpgrade] = []) -> Text {
   share = (F64(@percent) / 100.0).to_fixed(2)
+  listed = List.filled_by(upgrades.size, k => upgrades[k].json("u{k + 1}", self)).join(", ")
   """
     \{"name": "hop", "region": "{@region.name}", "length_km": {@km}, "fallback_ghz": {@band.ghz},
+    {if upgrades.is_empty() { "" } else { "\"upgrades\": [{listed}]," }}
     "fallback_share": {share}, "eband_margin_db": {@eband_db}, "fallback_margin_db": {@fallback_db}}
     """
 }
@@ -376,6 +378,119 @@ test "the report agrees with a plain model" (
       worst = expected.find(expected.max() else 0) else panic("there's a hop")
       expect ran.stdout.contains("Hop {worst + 1} (hop) spends the most.")
     }
+  })
+}
+
+type FewCoins = Int where 1 <= it <= 5
+type Purse = Int where 0 <= it <= 10
+
+// A new band always comes with its margin, and the legs are never shorter than the hop.
+type PlainUpgrade {
+  cost: FewCoins,
+  eband_db: FewDb?,
+  fallback: (FewDb, PlainBand?)?,
+  percent: Percent?,
+  legs: (FewKm, FewKm, [FewKm?; 2])?,
+}
+
+fn PlainUpgrade.legs_km(self, hop: PlainHop) -> List<FewKm>? {
+  (first, second, more) = try @legs
+  legs: List<FewKm> = [first, max(second, hop.km - first)]
+  legs + more.filter_map(km => km)
+}
+
+fn PlainUpgrade.json(self, name: Str, hop: PlainHop) -> Text {
+  var fields = "\"name\": \"{name}\", \"cost\": {@cost}"
+  if @eband_db is some(db) { fields.add(", \"eband_margin_db\": {db}") }
+  if @fallback is some((db, _)) { fields.add(", \"fallback_margin_db\": {db}") }
+  if @fallback is some((_, some(band))) { fields.add(", \"fallback_ghz\": {band.ghz}") }
+  if @percent is some(percent) { fields.add(", \"fallback_share\": {percent}e-2") }
+  if @legs_km(hop) is some(legs) { fields.add(", \"legs_km\": {legs}") }
+  "\{{fields}}"
+}
+
+// The hops that a planner would write in place of this one.
+fn PlainUpgrade.edited(self, take hop: PlainHop) -> List<PlainHop> {
+  if @eband_db is some(db) { hop.eband_db = db }
+  if @fallback is some((db, _)) { hop.fallback_db = db }
+  if @fallback is some((_, some(band))) { hop.band = band }
+  if @percent is some(percent) { hop.percent = percent }
+  legs = @legs_km(hop) else return [hop]
+  legs.map(km => PlainHop { ..hop, km })
+}
+
+type PlainPlan { picks: List<Int>, cost: Int, edited: List<PlainHop> }
+
+fn PlainPlan.total(self, counts: FadeCounts) -> Int { @edited.sum(hop => hop.seconds_down(counts)) }
+
+fn all_plans(hops: [(PlainHop, List<PlainUpgrade>)]) -> List<PlainPlan> {
+  var plans: List<PlainPlan> = [PlainPlan { picks: [], cost: 0, edited: [] }]
+  for (hop, upgrades) in hops {
+    plans = plans.flat_map(plan => List.filled_by(upgrades.size + 1, pick => {
+      picks = plan.picks + [pick]
+      if pick == 0 {
+        return PlainPlan { picks, cost: plan.cost, edited: plan.edited + [hop] }
+      }
+
+      bought = upgrades[pick - 1]
+      PlainPlan { picks, cost: plan.cost + bought.cost, edited: plan.edited + bought.edited(hop) }
+    }))
+  }
+
+  plans
+}
+
+test "the plan is the plain model's, and the route that's edited to match gets its total" (
+  drawn: [(PlainHop, [PlainUpgrade?; 3]); 3],
+  counts: FadeCounts,
+  aimed_at: u8,
+  is_short: Bool,
+  purse: Purse?,
+) with scenarios {
+  hops = drawn.map(((hop, slots)) => (hop, slots.filter_map(slot => slot)))
+  plans = all_plans(hops)
+
+  // The budget is right at the edge of one plan's total, on one side or the other.
+  edge = plans[Int(aimed_at) % plans.size].total(counts)
+  budget_s = if is_short { max(edge - 1, 0) } else { edge }
+
+  allowed = plans.filter(plan => purse is not some(most) or plan.cost <= most)
+  within = allowed.filter(plan => plan.total(counts) <= budget_s)
+  best = if within.is_empty() {
+    allowed.sorted_by(plan => (plan.total(counts), plan.cost, plan.picks))[0]
+  } else {
+    within.sorted_by(plan => (plan.cost, plan.total(counts), plan.picks))[0]
+  }
+
+  start = "\{\"budget_s\": {budget_s}, \"hops\": ["
+  listed = hops.map(((hop, upgrades)) => hop.json(upgrades))
+  options = if purse is some(most) { "--plan --max-cost {most}" } else { "--plan" }
+  with_tool(() => {
+    write_file("route", "{start}{listed.join(", ")}]}")
+    write_file("samples", samples_json(counts))
+    ran = run_command("{options} route samples")
+    expect ran.exit_code == if within.is_empty() { 1 } else { 0 }
+
+    lines = ran.stdout.lines()
+    for i, pick in best.picks {
+      expect lines[i + 1].words().get(2) == if pick == 0 { "-" } else { "u{pick}" }
+    }
+
+    total = "{best.total(counts)}.00"
+    expect lines[4].words().list().join(" ")
+      == "Route {best.cost} {plans[0].total(counts)}.00 {total}"
+
+    if within.is_empty() {
+      enough = plans.filter(plan => plan.total(counts) <= budget_s).map(plan => plan.cost).min()
+      expect lines[7] == match enough {
+        some(cost) => "The cheapest plan within budget costs {cost}."
+        none => "No choice of these upgrades is enough."
+      }
+    }
+
+    rerun = run_on("{start}{best.edited.map(hop => hop.json()).join(", ")}]}", samples_json(counts))
+    expect rerun.exit_code == ran.exit_code
+    expect rerun.stdout.lines()[best.edited.size + 1].words().get(1) == total
   })
 }
 
