@@ -50,10 +50,31 @@ claim before budget.assess(sites, allowed) {
   }
 }
 
-// Nothing is written until that's done, and then it's the report of that assessment.
+// The same goes for what's planned, which is held to the limit on the command line.
+claim before plan.make(hops, sites, allowed, max_cost) {
+  any read<Route> returned planned {
+    any climate.of returned rain {
+      any cli.read<Options> returned options {
+        hops == planned.hops
+          and allowed == planned.budget_s
+          and are_sites_of(sites, planned.hops, rain)
+          and max_cost == options.max_cost
+      }
+    }
+  }
+}
+
+// Nothing is written until that's done and the upgrades have been checked. Then it's the report of
+// that plan with --plan, and of that assessment without it.
 claim before io.write_stdout(written) {
   any read<Route> returned planned {
-    any budget.assess returned assessment { written == report.text(planned, assessment).bytes }
+    upgrade.check_all(planned.hops) returned _ and any cli.read<Options> returned options {
+      if options.plan {
+        any plan.make returned chosen { written == plan_report.text(planned, chosen).bytes }
+      } else {
+        any budget.assess returned assessment { written == report.text(planned, assessment).bytes }
+      }
+    }
   }
 }
 
@@ -111,12 +132,16 @@ fn print(text: Str) {
 fn main() -> u8 {
   // Each step is taken once, so all of the claims are about the same route and assessment.
   claim read<Route>.calls.size <= 1 and read<Samples>.calls.size <= 1
-  claim climate.of.calls.size <= 1 and budget.assess.calls.size <= 1
+  claim climate.of.calls.size <= 1 and budget.assess.calls.size + plan.make.calls.size <= 1
 
   // Once the report is written, the exit code is 0 if the total is within the budget and 1 if not.
-  claim not io.write_stdout returned _ or any budget.assess(_, allowed) returned assessment {
-    result == if assessment.total <= allowed { 0 } else { 1 }
-  }
+  claim not io.write_stdout returned _
+    or (any budget.assess(_, allowed) returned assessment {
+      result == if assessment.total <= allowed { 0 } else { 1 }
+    })
+    or (any plan.make(_, _, allowed, _) returned chosen {
+      result == if chosen.total <= allowed { 0 } else { 1 }
+    })
 
   // A route that wasn't assessed and reported is never said to be within its budget, or over it.
   claim if result <= 1 { cli.read<Options> failed _ or io.write_stdout returned _ }

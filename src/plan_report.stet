@@ -7,6 +7,11 @@ import ./search { Money }
 import ./year { Seconds }
 
 pub fn text(route: Route, plan: Plan) -> Text {
+  // The verdict comes straight after the table.
+  claim result.starts_with(
+    hop_table(route, plan) + "\n" + verdict_lines(plan.verdict, route.budget_s)
+  )
+
   hop_table(route, plan)
     + "\n"
     + verdict_lines(plan.verdict, route.budget_s)
@@ -34,6 +39,11 @@ fn hop_table(route: Route, plan: Plan) -> Text {
 }
 
 fn verdict_lines(verdict: Verdict, budget: Seconds) -> Text {
+  claim match verdict {
+    :within(_) => result.starts_with("With this plan the route is within its budget")
+    :over(_, _) => result.starts_with("With this plan the route is over its budget")
+  }
+
   match verdict {
     :within(spare) => "With this plan the route is within its budget of {budget} s a year, "
       + "with {spare} s to spare.\n"

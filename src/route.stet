@@ -36,7 +36,7 @@ pub data UnknownRegion { hop: Text, region: Text }
 
 // Each of the hop's margins is on its own band. It has its own region's rain, and its own length,
 // fallback band and share.
-spec fn is_site_of(site: Site, hop: Hop, climate: Climate) -> Bool {
+pub spec fn is_site_of(site: Site, hop: Hop, climate: Climate) -> Bool {
   rains = climate.get(hop.region) else return false
   site.rains == rains
     and site.link.length == hop.length_km
