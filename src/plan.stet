@@ -1,7 +1,12 @@
 // Plans which upgrades to buy for a route, and sets the result against the operator's budget.
+part plan_proof
+
+import ./budget { assess }
+import ./climate { Climate }
 import ./outage { hundredths_down }
-import ./route { Hop, Site }
+import ./route { Hop, Site, are_sites_of }
 import ./search { Choice, Menu, Money, Offer, cost_of, is_best, is_enough, total_of }
+import ./upgrade { edited, legs_are_edited_hops }
 import ./year { Seconds }
 
 pub data Plan {
@@ -20,6 +25,7 @@ pub type Verdict = within(spare: Seconds) | over(excess: Seconds, enough: Money?
 pub fn make(hops: [Hop], sites: [Site], budget: Seconds, max_cost: Money?) -> Plan {
   require sites.size == hops.size
 
+  claim menus_of(hops, sites) returns _
   claim is_best(result.choices, menus_of(hops, sites), budget, max_cost)
   claim result.cost == cost_of(result.choices) and result.total.units == total_of(result.choices)
   claim if max_cost is some(most) { result.cost <= most }
@@ -63,35 +69,26 @@ pub fn make(hops: [Hop], sites: [Site], budget: Seconds, max_cost: Money?) -> Pl
   }
 }
 
+// Every upgrade is on offer, in the order that it's listed, at its own cost and on its own hop.
+spec fn are_menus_of(menus: [Menu], hops: [Hop], sites: [Site]) -> Bool {
+  menus.size == hops.size == sites.size and every i, menu in menus {
+    sites[i].exposure() returns _
+      and menu.now.units == hundredths_down(sites[i].exposure().fades, sites[i].margins)
+      and menu.offers.size == hops[i].upgrades.size
+      and every k, upgrade in hops[i].upgrades {
+        menu.offers[k].cost == upgrade.cost
+          and upgrade.seconds_at(sites[i]) returns _
+          and menu.offers[k].seconds == upgrade.seconds_at(sites[i])
+      }
+  }
+}
+
 fn menus_of(hops: [Hop], sites: [Site]) -> List<Menu> {
   require sites.size == hops.size
 
-  claim result.size == hops.size
-  claim every i, site in sites {
-    result[i].now.units == hundredths_down(site.exposure().fades, site.margins)
-  }
-
-  // Every upgrade is on offer, in the order that it's listed, at its own cost and on its own hop.
-  claim every i, hop in hops {
-    result[i].offers.size == hop.upgrades.size and every k, upgrade in hop.upgrades {
-      result[i].offers[k] == Offer { cost: upgrade.cost, seconds: upgrade.seconds_at(sites[i]) }
-    }
-  }
+  claim are_menus_of(result, hops, sites)
 
   List.filled_by(hops.size, i => menu_of(hops[i], sites[i]))
-}
-
-proof fn beats_buying_nothing(plan: [Choice], menus: [Menu], budget: Seconds, max_cost: Money?) {
-  require is_best(plan, menus, budget, max_cost)
-
-  spec now = min(menus.sum(menu => menu.now.units), 3_153_600_000)
-  claim total_of(plan) <= now
-  claim if total_of(plan) == now or now <= budget.units { cost_of(plan) == 0 }
-
-  nothing = menus.map(menu => Choice { pick: 0, cost: 0, seconds: menu.now })
-  prove search.is_plan(nothing, menus) and cost_of(nothing) == 0 and total_of(nothing) == now
-  prove not search.beats(nothing, plan, budget)
-  prove every choice in plan { choice.cost >= 0 }
 }
 
 fn menu_of(hop: Hop, site: Site) -> Menu {
@@ -102,4 +99,39 @@ fn menu_of(hop: Hop, site: Site) -> Menu {
       seconds: upgrade.seconds_at(site),
     }),
   }
+}
+
+// The route's hops as a planner would rewrite them, to follow a plan.
+spec fn edited_hops(hops: [Hop], choices: [Choice]) -> [Hop] {
+  hop = hops.last() else return []
+  choice = choices.last() else return []
+  edited_hops(hops[..hops.size - 1], choices[..choices.size - 1]) + edited_hop(hop, choice)
+}
+
+spec fn edited_hop(hop: Hop, choice: Choice) -> [Hop] {
+  bought = hop.upgrades.get(choice.pick - 1) else return [hop]
+  edited(hop, bought)
+}
+
+// In the same rain, the usual assessment of those hops has the plan's total and verdict.
+pub proof fn edited_route_is_as_planned(
+  hops: [Hop],
+  sites: [Site],
+  edited_sites: List<Site>,
+  climate: Climate,
+  budget: Seconds,
+  max_cost: Money?,
+) {
+  require are_sites_of(sites, hops, climate), edited_sites.size > 0
+  require make(hops, sites, budget, max_cost) returns _, assess(edited_sites, budget) returns _
+
+  spec plan = make(hops, sites, budget, max_cost)
+  spec rerun = assess(edited_sites, budget)
+
+  require are_sites_of(edited_sites, edited_hops(hops, plan.choices), climate)
+
+  claim rerun.total == plan.total
+  claim (rerun.verdict is :within(_)) == (plan.verdict is :within(_))
+
+  adds_up(hops, sites, climate, plan.choices, menus_of(hops, sites), edited_sites, rerun.hops)
 }
