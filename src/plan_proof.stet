@@ -10,8 +10,6 @@ proof fn beats_buying_nothing(plan: [Choice], menus: [Menu], budget: Seconds, ma
 
   nothing = menus.map(menu => Choice { pick: 0, cost: 0, seconds: menu.now })
   prove search.is_plan(nothing, menus) and cost_of(nothing) == 0 and total_of(nothing) == now
-  prove not search.beats(nothing, plan, budget)
-  prove every choice in plan { choice.cost >= 0 }
 }
 
 // `figures` are the edited hops'. Stopping a relay's sum at a year makes no difference to the
@@ -38,8 +36,6 @@ proof fn adds_up(
   if hops.size > 0 {
     last = hops.size - 1
     start = edited_hops(hops[..last], choices[..last]).size
-    prove edited_hops(hops, choices)
-      == edited_hops(hops[..last], choices[..last]) + edited_hop(hops[last], choices[last])
     adds_up(
       hops[..last],
       sites[..last],
@@ -50,7 +46,6 @@ proof fn adds_up(
       figures[..start],
     )
     prove are_sites_of(edited_sites[start..], edited_hop(hops[last], choices[last]), climate)
-    prove search.is_on(choices[last], menus[last])
     if hops[last].upgrades.get(choices[last].pick - 1) is some(bought) {
       legs_are_edited_hops(bought, hops[last], sites[last], climate)
       prove bought.legs(sites[last]) == edited_sites[start..]
@@ -58,13 +53,6 @@ proof fn adds_up(
       prove choices[last].seconds == bought.seconds_at(sites[last])
       prove min(figures[start..].sum(seconds => seconds.units), 3_153_600_000)
         == choices[last].seconds.units
-    } else {
-      prove edited_sites[start] == sites[last]
-      prove figures[start..] == [choices[last].seconds]
     }
-
-    prove figures.sum(seconds => seconds.units)
-      == figures[..start].sum(seconds => seconds.units)
-        + figures[start..].sum(seconds => seconds.units)
   }
 }

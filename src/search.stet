@@ -127,6 +127,8 @@ fn Savings.of(menus: [Menu]) -> Savings {
   for i, menu in reverse menus {
     invariant picks.size == menus.size and stages.size == menus.size + 1
     invariant saved.size > 0 and stages[i] == saved and stages[menus.size] == [0]
+
+    // Each hop so far has its best picks, given what the hops after it can save.
     invariant every j in i..menus.size { is_step(menus[j], stages[j + 1], picks[j], stages[j]) }
 
     picks[i] = add_hop(menu, edit saved)
@@ -151,19 +153,15 @@ fn add_hop(menu: Menu, edit saved: List<Int>) -> List<Pick> {
 
   // Going down leaves the smaller sums as the later hops had them, until they've been used.
   for money in reverse 0..saved.size {
-    invariant saved.size == later.size + dearest and picks.size == saved.size
-    invariant every less in 0..money { saved[less] == saved_with(later, less) }
     invariant every more in money..saved.size {
       is_best_pick(menu, later, more, picks[more], saved[more])
     }
 
     (pick, saving) = best_pick(menu, saved, money)
-    proof reads_only_smaller_sums(menu, saved, later, money, pick, saving)
     picks[money] = pick
     saved[money] = saving
   }
 
-  prove every offer in menu.offers { offer.cost <= dearest }
   picks
 }
 
@@ -175,6 +173,7 @@ fn best_pick(menu: Menu, saved_later: [Int], money: Money) -> (Pick, Int) {
 
   var pick: Pick = 0, most = saved_later[money]
   for k, offer in menu.offers {
+    // Only a greater saving replaces a pick, so the earliest wins a tie.
     invariant is_best_up_to(k, menu, saved_later, money, pick, most)
 
     if offer.cost > money { continue }
@@ -202,8 +201,6 @@ fn Savings.cheapest_for(self, goal: Int) -> Money? {
   claim is_cheapest(result, self, goal)
 
   for money in 0..@saved.size {
-    invariant every less in 0..money { least_total(self, less) > goal }
-
     if @total_with(money) <= goal { return money }
   }
 

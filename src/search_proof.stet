@@ -93,26 +93,6 @@ spec fn is_spent(plan: [Choice], savings: Savings, menus: [Menu], money: Int) ->
   }
 }
 
-proof fn reads_only_smaller_sums(
-  menu: Menu,
-  saved: [Int],
-  later: [Int],
-  money: Int,
-  pick: Int,
-  most: Int,
-) {
-  require 0 <= money < saved.size, is_best_pick(menu, saved, money, pick, most)
-  require every less in 0..=money { saved[less] == saved_with(later, less) }
-
-  claim is_best_pick(menu, later, money, pick, most)
-
-  prove every other in 0..=menu.offers.size {
-    if price(menu, other) <= money {
-      worth(menu, saved, money, other) == worth(menu, later, money, other)
-    }
-  }
-}
-
 // A hop's pick is the best for any sum of money, even one that's beyond the table.
 proof fn step_at(savings: Savings, menus: [Menu], at: Int, money: Int) {
   require is_solved(savings, menus), 0 <= at < menus.size, money >= 0
@@ -138,15 +118,6 @@ proof fn last_stands_for_more(menu: Menu, later: [Int], picks: [Pick], saved: [I
   require is_step(menu, later, picks, saved), money >= 0
 
   claim is_best_pick(menu, later, money, pick_with(picks, money), saved_with(saved, money))
-
-  capped = min(money, saved.size - 1)
-  prove saved.size > 0
-  prove is_best_pick(menu, later, capped, pick_with(picks, capped), saved[capped])
-  prove pick_with(picks, capped) == pick_with(picks, money)
-  prove every other in 0..=menu.offers.size {
-    worth(menu, later, money, other) == worth(menu, later, capped, other)
-      and (price(menu, other) <= money) == (price(menu, other) <= capped)
-  }
 }
 
 proof fn costs_arent_negative(plan: [Choice], menus: [Menu], at: Int) {
@@ -154,8 +125,6 @@ proof fn costs_arent_negative(plan: [Choice], menus: [Menu], at: Int) {
 
   claim cost_of(plan[..at]) >= 0 and cost_of(plan[at..]) >= 0
   claim cost_of(plan) == cost_of(plan[..at]) + cost_of(plan[at..])
-
-  prove every choice in plan { choice.cost >= 0 }
 }
 
 // From any hop on, no plan saves more than the table says.
@@ -171,8 +140,6 @@ proof fn none_saves_more(savings: Savings, menus: [Menu], plan: [Choice], at: In
     costs_arent_negative(plan, menus, at + 1)
     none_saves_more(savings, menus, plan, at + 1, money - plan[at].cost)
     step_at(savings, menus, at, money)
-    prove worth(menus[at], savings.stages[at + 1], money, plan[at].pick)
-      <= saved_with(savings.stages[at], money)
   }
 }
 
@@ -197,11 +164,8 @@ proof fn picks_save_it(savings: Savings, menus: [Menu], plan: [Choice], money: I
   claim now_of(menus[at..]) - sum_of(plan[at..])
     == saved_with(savings.stages[at], money - cost_of(plan[..at]))
 
-  costs_arent_negative(plan, menus, at)
   if at < menus.size {
-    first_of_rest(menus, plan, at)
     step_at(savings, menus, at, money - cost_of(plan[..at]))
-    prove follows(plan[at], savings, menus, at, money - cost_of(plan[..at]))
     picks_save_it(savings, menus, plan, money, at + 1)
   }
 }
@@ -221,19 +185,12 @@ proof fn earlier_saves_less(
 
   claim sum_of(other) > sum_of(plan)
 
-  costs_arent_negative(other, menus, at)
   costs_arent_negative(other, menus, at + 1)
   first_of_rest(menus, other, at)
   left = money - cost_of(plan[..at])
   picks_save_it(savings, menus, plan, money, at)
   none_saves_more(savings, menus, other, at + 1, left - other[at].cost)
   step_at(savings, menus, at, left)
-  prove follows(plan[at], savings, menus, at, left)
-  prove worth(menus[at], savings.stages[at + 1], left, other[at].pick)
-    < saved_with(savings.stages[at], left)
-  prove sum_of(other[at..]) > sum_of(plan[at..])
-  prove sum_of(other) == sum_of(other[..at]) + sum_of(other[at..])
-  prove sum_of(plan) == sum_of(plan[..at]) + sum_of(plan[at..])
 }
 
 proof fn no_total_is_less(savings: Savings, menus: [Menu], plan: [Choice], money: Int) {
@@ -241,7 +198,6 @@ proof fn no_total_is_less(savings: Savings, menus: [Menu], plan: [Choice], money
 
   claim cost_of(plan) >= 0 and total_of(plan) >= least_total(savings, money)
 
-  costs_arent_negative(plan, menus, 0)
   none_saves_more(savings, menus, plan, 0, money)
 }
 
@@ -259,7 +215,6 @@ proof fn none_is_cheaper(
   claim found is some(money) and money <= cost_of(plan)
 
   no_total_is_less(savings, menus, plan, cost_of(plan))
-  prove least_total(savings, min(cost_of(plan), savings.saved.size - 1)) <= goal
 }
 
 proof fn spends_it_all(savings: Savings, menus: [Menu], goal: Int, money: Money, plan: [Choice]) {
@@ -268,8 +223,6 @@ proof fn spends_it_all(savings: Savings, menus: [Menu], goal: Int, money: Money,
 
   claim is_plan(plan, menus) and cost_of(plan) == money
   claim total_of(plan) == least_total(savings, money) <= goal
-
-  prove is_plan(plan, menus)
 
   picks_save_it(savings, menus, plan, money, 0)
   none_is_cheaper(savings, menus, goal, money, plan)
@@ -295,11 +248,10 @@ proof fn wins_ties(
     if other[..i] == plan[..i] and other[i].pick < plan[i].pick { false }
   } by {
     earlier_saves_less(savings, menus, plan, money, other, i)
+
+    // The sums differ and the totals don't, so both are a year, which takes no money.
     prove least_total(savings, 0) <= goal
-    prove money == 0
-    first_of_rest(menus, plan, i)
     costs_arent_negative(plan, menus, i)
-    costs_arent_negative(plan, menus, i + 1)
   }
 }
 
@@ -323,7 +275,6 @@ proof fn is_best_spent(
   reachable = least_total(savings, max_cost else savings.saved.size)
   goal = max(budget.units, reachable)
   spends_it_all(savings, menus, goal, money, plan)
-  prove is_allowed(plan, max_cost)
   prove every other: List<Choice> {
     if is_plan(other, menus) and is_allowed(other, max_cost) { not beats(other, plan, budget) }
   } by {
@@ -333,7 +284,6 @@ proof fn is_best_spent(
       no_total_is_less(savings, menus, other, max(cost_of(other), savings.saved.size))
     }
 
-    prove total_of(other) >= reachable
     if total_of(other) <= goal { none_is_cheaper(savings, menus, goal, money, other) }
     if cost_of(other) == money {
       no_total_is_less(savings, menus, other, money)
