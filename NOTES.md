@@ -62,6 +62,7 @@ table in src/bands.stet against it.
 - Budgets and margins may have two decimal places, lengths three and shares six.
 - Plans are compared by their route totals as shown, so all that reach a year tie. If no allowed plan
   gets the route below a year, nothing is bought.
+- `--max-cost` is refused if it doesn't fit in 64 bits. No plan costs more than 5,000,000.
 - A hop with an empty list of upgrades isn't one of the 50 that may list any.
 - An upgrade may change nothing, or make its hop worse. It's accepted, and never bought. A field
   that's null is refused, as it is in a hop.

@@ -3,7 +3,8 @@
 Works out how many seconds a year rain takes down a route of 80 GHz (E-band) hops, each backed by a
 lower-band radio, and sets that against the operator's budget. Only fades of ten seconds or longer
 count. A Python model, src/fade_durations.py, fits a log-normal distribution to the durations of your
-sample fades, for each rain region and each tenth of a dB/km of depth.
+sample fades, for each rain region and each tenth of a dB/km of depth. With `--plan`, it says which
+of the upgrades that you list to buy.
 
 ## Running it
 Building takes Python 3.11 or later and a C compiler. Keep the folder main.foreign beside the program.
@@ -38,12 +39,42 @@ answers fail their checks.
 | `fallback_margin_db` | The lower band's fade margin, at its most robust modulation |
 | `fallback_share` | The share of traffic that must survive on the fallback, from 0 to 1. Each tenth or part of one above 0.2 uses 3 dB of its margin |
 | `fallback_ghz` | 11, 13, 15, 18 or 23. It's 18 if left out |
+| `upgrades` | Up to 10 alternatives for `--plan`, on up to 50 hops. It may be left out |
 
 **The samples** have `regions`, each with the `years` that were observed and a list of `events`. An
 event is one fade, with its `depth_db_per_km` at 80 GHz and its `duration_s`. The example's events are
 made up, so plan with your own. The model knows no fade deeper than your deepest event: a hop at
 0.00 s is down for under 0.005 s a year in the sample's rain, and may still meet rarer rain. NOTES.md
 has the radio assumptions.
+
+## Planning upgrades
+    tmp/main --plan example/route.json example/samples.json
+
+    Hop  Name          Upgrade       Cost  Now s/year  Planned s/year
+      1  Harbor-Ridge  -                0       72.33           72.33
+      2  Ridge-Mill    Less traffic   400     1695.78           72.33
+      3  Mill-Depot    -                0       70.65           70.65
+         Route                        400     1838.76          215.31
+
+    With this plan the route is within its budget of 315.36 s a year, with 100.05 s to spare.
+
+A plan takes at most one upgrade for each hop, and `--max-cost N` allows only plans that cost N or
+less. You get the cheapest allowed plan that's within budget, and among equals the one with the least
+total. If there's none, you get the least total as cheaply as it can be had, the exit code is 1, and
+the report says what a plan within budget would cost, or that no choice is enough. If plans still
+tie, the first hop where they differ is left alone, or else gets the upgrade that's listed first. An
+upgraded hop that's planned at 0.00 s gets a warning that it may still meet rarer rain.
+
+| An upgrade's field | Meaning |
+|-|-|
+| `name` | What the plan calls it. It must be unique within its hop |
+| `cost` | A whole number from 1 to 100000 |
+| `eband_margin_db`, `fallback_margin_db`, `fallback_share`, `fallback_ghz` | As in a hop. What's left out stays as the hop has it, but `fallback_ghz` needs `fallback_margin_db` too |
+| `legs_km` | Optional, for relay sites: two to four lengths that add up to at least the hop's. Each leg is judged as a hop of its own, and the hop's figure is their sum, up to a year |
+
+A route with a bad upgrade is refused, with or without `--plan`. Fifty hops with ten upgrades each
+take about 2 s and 170 MB at the highest costs. Each leg also takes as long as a hop does, so if all
+500 upgrades have four legs, in a region with 100,000 different depths, it's about 30 s.
 
 ## How sure it is
 The proofs start from the route and the samples as they were read, and are about runs that finish.
@@ -63,8 +94,17 @@ The proofs start from the route and the samples as they were read, and are about
 - The line below the table says "within" if that total is at most the route's budget, and "over" if
   not. Once the report is written, the exit code is 0 or 1 to match. Once it has accepted its
   command line, the program exits with neither unless it has written the report.
-- A margin is worked out exactly when the route is over budget. It's the least that meets the stated
-  allowance, and one that's meant to bring the route within budget does.
+- Without `--plan`, a margin is worked out exactly when the route is over budget. It's the least that
+  meets the stated allowance, and one that's meant to bring the route within budget does.
+- With `--plan`, the plan is chosen from all of the route's own upgrades, and no allowed plan beats it
+  by the order above, ties included. It never costs more than `--max-cost`, never raises the total,
+  and buys nothing unless the route is over budget and the total falls. The verdict and the exit code
+  follow its total. If it's over, the least cost of a plan within budget is worked out exactly, or
+  else there is no such plan.
+- In the same rain, a route that's edited as the plan says has the planned total and verdict. That a
+  second run of the model gives the same rain is only tested.
+- No report or plan is written if an upgrade repeats a name in its hop, sets a band without its
+  margin, or has legs that are shorter than its hop.
 
 **Checked on every answer from the model**
 - Its duration shares lie between zero and one, and never rise. There's one for each duration that
@@ -80,10 +120,13 @@ breaks the model in each of these ways to show that. An answer that's wrong but 
   that was measured.
 - The power law for the fallback's fade. Its coefficients are compared with the curves that they're
   rounded from, but neither has been checked against the ITU's text (see NOTES.md).
-- Reading the command line and the files, and that valid ones get a report.
-- The rest of the report: that the table, the advice and the verdict's figures show the numbers that
-  were worked out.
+- Reading the command line and the files, that valid ones get a report, and what a refusal says.
+- The rest of the report or the plan: that the table, the advice, the verdict's figures and the lines
+  after them show the numbers and the upgrades that were worked out.
+- That without `--plan`, valid upgrades leave the report's text as it was.
 
 Besides examples, the hops' figures and the exit code are compared with a plain model on generated
 routes, the figures and the advice on generated fades at the edge of a margin, and the figures with a
-plain count on a route of 1000 hops.
+plain count on a route of 1000 hops. Plans are compared with trying every plan on small generated
+routes, which are then edited to match and run again, and with an exact count on fifty hops of ten
+upgrades.
