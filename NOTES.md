@@ -1,7 +1,12 @@
 # Notes
 
 ## Open questions
-None. But **the rain coefficients haven't been checked against the printed table.** They agree with
+**Should `--overlap` ever take the total below the worst hop's?** The ticket's sum can: hops of 210
+and 30 s, with an overlap of 30, would make 168 s, though the first alone takes the route down for
+210 s. SPEC.md and rule 3 forbid that, so the total stops at the worst hop's, here 210.00 s. The
+verdict and the advice follow, so a route with any hop over the budget is over at every overlap.
+
+**The rain coefficients haven't been checked against the printed table.** They agree with
 the curves of ITU-R P.838-3, but both were entered without the Recommendation to hand, so check the
 table in src/bands.stet against it.
 
@@ -11,7 +16,8 @@ table in src/bands.stet against it.
 3. A route's total is never below that of its worst hop, and never above the sum of its hops.
 4. No hop's total is negative, and none is more than the seconds in a year.
 5. More margin never makes a hop look worse.
-6. The margin that I'm told to build does meet the budget, and no smaller one would.
+6. The margin that I'm told to build does meet the budget, and no smaller one would. If I'm told
+   that it brings the route within budget, it does when I run again with the same overlap.
 7. No figure rests on duration shares that are outside zero to one, or that rise with duration.
 8. The time at each sampled depth is counted once. None is lost or doubled.
 9. A hop is judged by its own region, length, band and share, with each margin on its own band.
@@ -23,6 +29,7 @@ table in src/bands.stet against it.
 12. If I edit the route as the plan says and run it without `--plan`, I get the planned total and
     the same exit code.
 13. Without `--plan`, valid upgrades change nothing.
+14. Without `--overlap`, nothing is taken off for shared storms. Nothing ever is in a plan.
 
 ## Other rules
 - The share of traffic that must survive raises the fallback's threshold, since more traffic needs a
@@ -42,7 +49,13 @@ table in src/bands.stet against it.
   within a budget that it's over by up to 0.005 s for each hop. Each leg of a relay is rounded in
   the same way before the legs are added.
 - A year is 365 days. A total that would be more is reported as one year.
-- Hops are taken never to be down at the same time, which is the worst case for a route.
+- Without `--overlap`, hops are taken never to be down at the same time, which is the worst case for
+  a route.
+- The overlap comes off the whole sum of the hops, even if that's over a year. The usual total that
+  it's compared with is at most a year.
+- With an overlap, a hop is still never advised to spend more than the whole budget. If a second hop
+  is over the budget by itself, no margin on the worst is enough, and it gets an equal share.
+- `--overlap 0` is refused with `--plan`, like any other overlap.
 - A fade of exactly ten seconds counts. A fade exactly as deep as the margin leaves the band up. A
   total exactly equal to the budget is within it.
 - A fallback whose margin doesn't cover its share of the traffic is down in every fade.
