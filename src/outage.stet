@@ -54,14 +54,27 @@ pub proof fn more_margin_never_hurts(fades: [Fade], less: Margins, more: Margins
   claim hundredths_down(fades, more) <= hundredths_down(fades, less)
 }
 
-// A route is down whenever any hop is. The hops are taken never to be down together, which is the
-// worst case, until they fill the year.
-pub fn of_route(hops: [Seconds]) -> Seconds {
-  claim result.units == min(hops.sum(hop => hop.units), 3_153_600_000)
-  claim every hop in hops { result >= hop }
-  claim result.units <= hops.sum(hop => hop.units)
+// The percentage of the hops' sum that's counted twice, since one storm takes down several hops.
+pub type Overlap = Int where 0 <= it <= 90, "must be 0 to 90"
 
-  var total: Seconds = 0
-  for hop in hops { total = min(total + hop, 31_536_000) }
-  total
+// What's left of a sum without its overlap, rounded up to a hundredth of a second.
+spec fn hundredths_left(sum: Int, overlap: Overlap) -> Int { (sum * (100 - overlap) + 99) / 100 }
+
+// A route is down whenever any hop is, so no overlap takes its total below the worst hop's. With
+// none, the hops are taken never to be down together, which is the worst case, until they fill the
+// year.
+pub fn of_route(hops: [Seconds], overlap: Overlap = 0) -> Seconds {
+  spec all = hops.sum(hop => hop.units)
+  spec left = min(hundredths_left(all, overlap), 3_153_600_000)
+
+  // It's what's left of the sum, unless the worst hop's is more.
+  claim result.units >= left and (result.units == left or hops.has(result))
+  claim if overlap == 0 { result.units == min(all, 3_153_600_000) }
+  claim every hop in hops { result >= hop }
+  claim result.units <= all
+
+  sum = hops.sum(hop => hop.units)
+  counted_twice = sum * overlap / 100  // This rounds down, so what's left rounds up.
+  worst: Seconds = hops.max() else 0
+  max(Seconds.units(min(sum - counted_twice, 3_153_600_000)), worst)
 }

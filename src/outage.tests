@@ -25,3 +25,18 @@ test "a route's total is the sum of its hops, up to a year" {
   expect of_route([10.25, 0, 300]) == 310.25
   expect of_route([20_000_000, 5, 20_000_000]) == 31_536_000
 }
+
+test "the overlap comes off the sum, which is then rounded up and held to a year" {
+  expect of_route([210, 210, 30], 30) == 315
+  expect of_route([30, 30, 4.29], 33) == 43.08
+  expect of_route([10_000_000; 4], 25) == 30_000_000
+  expect of_route([20_000_000; 4], 25) == 31_536_000
+  expect of_route([0, 0], 90) == 0
+}
+
+test "no overlap takes a route's total below its worst hop's" {
+  expect of_route([210], 1) == 210
+  expect of_route([30, 210], 12) == 211.2
+  expect of_route([30, 210], 13) == 210
+  expect of_route([210, 210, 30], 90) == 210
+}
