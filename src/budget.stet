@@ -1,12 +1,13 @@
 // Sets a route's unavailability against the operator's budget, and says how to meet it.
 import ./margin { hundredths_with, is_least }
-import ./outage { Margins, hundredths_down }
+import ./outage { Margins, Overlap, hundredths_down, hundredths_left }
 import ./route { Exposure, Site }
 import ./year { Seconds }
 
 pub data Assessment {
   hops: List<Seconds>,
   total: Seconds,
+  total_without_overlap: Seconds,
   worst: Size,  // The position of the hop that spends most, or of the first if several tie.
   verdict: Verdict,
 }
@@ -18,10 +19,10 @@ pub type Verdict = within(spare: Seconds) | over(excess: Seconds, remedy: Remedy
 pub data Remedy { aim: Aim, allowance: Seconds, margins: Margins }
 
 pub type Aim =
-  | whole_route  // The allowance is what the other hops leave of the budget.
+  | whole_route  // The allowance is the most that the hop can spend with the route within budget.
   | equal_share  // The other hops are over budget by themselves, so it's an equal share of it.
 
-pub fn assess(hops: [Site], budget: Seconds) -> Assessment {
+pub fn assess(hops: [Site], budget: Seconds, overlap: Overlap = 0) -> Assessment {
   require hops.size > 0
 
   claim result.hops.size == hops.size
@@ -29,7 +30,9 @@ pub fn assess(hops: [Site], budget: Seconds) -> Assessment {
     result.hops[i].units == hundredths_down(hop.exposure().fades, hop.margins)
   }
 
-  claim result.total == outage.of_route(result.hops)
+  claim result.total == outage.of_route(result.hops, overlap)
+  claim result.total_without_overlap == outage.of_route(result.hops)
+  claim result.total <= result.total_without_overlap
   claim result.worst < hops.size
   claim every seconds in result.hops { seconds <= result.hops[result.worst] }
   claim every i in 0..result.worst { result.hops[i] < result.hops[result.worst] }
@@ -44,38 +47,49 @@ pub fn assess(hops: [Site], budget: Seconds) -> Assessment {
   }
 
   claim if result.verdict is :over(_, remedy) {
-    others = result.hops.sum(hop => hop.units) - result.hops[result.worst].units
-    is_right(remedy, hops[result.worst].exposure(), others, hops.size, budget)
+    others = result.hops[..result.worst] + result.hops[result.worst + 1..]
+    is_right(remedy, hops[result.worst].exposure(), others, budget, overlap)
   }
 
   outages = hops.map(hop => outage.of_hop(hop.exposure().fades, hop.margins))
   worst = outages.find_max_by(seconds => seconds) else panic("there's a hop")
-  total = outage.of_route(outages)
-  if total <= budget {
-    return Assessment { hops: outages, total, worst, verdict: :within(budget - total) }
+  total = outage.of_route(outages, overlap)
+  verdict: Verdict = if total <= budget {
+    :within(budget - total)
+  } else {
+    others = outages[..worst] + outages[worst + 1..]
+    :over(total - budget, remedy_for(hops[worst].exposure(), others, budget, overlap))
   }
 
-  others = outages.sum(seconds => seconds.units) - outages[worst].units
-  remedy = remedy_for(hops[worst].exposure(), others, hops.size, budget)
-  Assessment { hops: outages, total, worst, verdict: :over(total - budget, remedy) }
+  total_without_overlap = outage.of_route(outages)
+  Assessment { hops: outages, total, total_without_overlap, worst, verdict }
 }
 
-// `others` is the other hops' unavailability, in hundredths of a second.
-fn remedy_for(hop: Exposure, others: Size, hop_count: Size, budget: Seconds) -> Remedy {
-  require hop_count > 0
+// `others` is the unavailability of each of the other hops.
+fn remedy_for(hop: Exposure, others: [Seconds], budget: Seconds, overlap: Overlap) -> Remedy {
+  require budget < 31_536_000  // No route is over a budget of a year.
 
-  claim is_right(result, hop, others, hop_count, budget)
+  claim is_right(result, hop, others, budget, overlap)
 
   // A hop that's said to mend the route does, whichever of the two margins is built.
   claim if result.aim is :whole_route {
-    others + hundredths_with(hop, :eband, result.margins.eband) <= budget.units
-      and others + hundredths_with(hop, :fallback, result.margins.fallback) <= budget.units
+    can_spend(hundredths_with(hop, :eband, result.margins.eband), others, budget, overlap)
+      and can_spend(
+        hundredths_with(hop, :fallback, result.margins.fallback),
+        others,
+        budget,
+        overlap,
+      )
   }
 
-  aim: Aim = if others <= budget.units { :whole_route } else { :equal_share }
+  aim: Aim = if outage.of_route(others, overlap) <= budget { :whole_route } else { :equal_share }
   allowance: Seconds = match aim {
-    :whole_route => Seconds.units(budget.units - others)
-    :equal_share => budget.div(hop_count, :down)
+    :whole_route => {
+      // The overlap lets the hops add up to more than the budget, but none may be over it alone.
+      largest_sum = budget.units * 100 / (100 - overlap)
+      Seconds.units(min(largest_sum - others.sum(other => other.units), budget.units))
+    }
+    :equal_share => budget.div(others.size + 1, :down)
   }
 
   margins = Margins {
@@ -86,12 +100,28 @@ fn remedy_for(hop: Exposure, others: Size, hop_count: Size, budget: Seconds) -> 
   Remedy { aim, allowance, margins }
 }
 
-spec fn is_right(remedy: Remedy, hop: Exposure, others: Int, count: Int, budget: Seconds) -> Bool {
+// A route of `others`, and one more hop that's down for this long, is within a budget of less than
+// a year.
+spec fn can_spend(hundredths: Int, others: [Seconds], budget: Seconds, overlap: Overlap) -> Bool {
+  hundredths_left(others.sum(other => other.units) + hundredths, overlap) <= budget.units
+    and hundredths <= budget.units
+    and every other in others { other <= budget }
+}
+
+spec fn is_right(
+  remedy: Remedy,
+  hop: Exposure,
+  others: [Seconds],
+  budget: Seconds,
+  overlap: Overlap,
+) -> Bool {
   allowed = remedy.allowance.units
+  count = others.size + 1
   is_aim_right = match remedy.aim {
-    :whole_route => others + allowed == budget.units
-    :equal_share =>
-      others > budget.units and allowed * count <= budget.units < (allowed + 1) * count
+    :whole_route => can_spend(allowed, others, budget, overlap)
+      and not can_spend(allowed + 1, others, budget, overlap)
+    :equal_share => not can_spend(0, others, budget, overlap)
+      and allowed * count <= budget.units < (allowed + 1) * count
   }
 
   is_aim_right

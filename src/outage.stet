@@ -58,7 +58,9 @@ pub proof fn more_margin_never_hurts(fades: [Fade], less: Margins, more: Margins
 pub type Overlap = Int where 0 <= it <= 90, "must be 0 to 90"
 
 // What's left of a sum without its overlap, rounded up to a hundredth of a second.
-spec fn hundredths_left(sum: Int, overlap: Overlap) -> Int { (sum * (100 - overlap) + 99) / 100 }
+pub spec fn hundredths_left(sum: Int, overlap: Overlap) -> Int {
+  (sum * (100 - overlap) + 99) / 100
+}
 
 // A route is down whenever any hop is, so no overlap takes its total below the worst hop's. With
 // none, the hops are taken never to be down together, which is the worst case, until they fill the
