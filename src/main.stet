@@ -1,4 +1,4 @@
-// outage-budget [--plan [--max-cost N]] ROUTE SAMPLES
+// outage-budget [--overlap N | --plan [--max-cost N]] ROUTE SAMPLES
 //
 // Reads a route and sample fade events, and reports the route's yearly unavailability, or which
 // of its upgrades to buy.
@@ -9,6 +9,7 @@ import system
 import ./budget
 import ./climate { Samples }
 import ./fade_model
+import ./outage { Overlap }
 import ./plan
 import ./plan_report
 import ./report
@@ -22,10 +23,13 @@ data Options {
   samples: cli.File,  // each rain region's sample fade events, as JSON
   plan: Bool,         // choose the cheapest upgrades that meet the budget
   max_cost: Money?,   // with --plan, spend no more than N
-} where plan or max_cost is none, "--max-cost needs --plan"
+  overlap: Overlap?,  // take N percent, 0 to 90, off the total for storms that hops share
+}
+  where plan or max_cost is none, "--max-cost needs --plan",
+    not plan or overlap is none, "--overlap can't be used with --plan, which is for the worst case"
 
 Options is cli.Cli {
-  route as "ROUTE", samples as "SAMPLES", max_cost as "--max-cost N"
+  route as "ROUTE", samples as "SAMPLES", max_cost as "--max-cost N", overlap as "--overlap N"
 }
 
 type Failure = bad_input(LogLine) | lost_output(LogLine)
@@ -41,16 +45,22 @@ claim before climate.of(kept) {
   }
 }
 
-// What's assessed is the route that was read, with all of its hops in order and its own budget.
-claim before budget.assess(sites, allowed) {
+// What's assessed is the route that was read, with all of its hops in order and its own budget, at
+// the overlap on the command line.
+claim before budget.assess(sites, allowed, overlap) {
   any read<Route> returned planned {
     any climate.of returned rain {
-      allowed == planned.budget_s and are_sites_of(sites, planned.hops, rain)
+      any cli.read<Options> returned options {
+        allowed == planned.budget_s
+          and are_sites_of(sites, planned.hops, rain)
+          and overlap == (options.overlap else 0)
+      }
     }
   }
 }
 
-// The same goes for what's planned, which is held to the limit on the command line.
+// The same goes for what's planned, which is held to the limit on the command line, and is
+// never planned with an overlap.
 claim before plan.make(hops, sites, allowed, max_cost) {
   any read<Route> returned planned {
     any climate.of returned rain {
@@ -59,6 +69,7 @@ claim before plan.make(hops, sites, allowed, max_cost) {
           and allowed == planned.budget_s
           and are_sites_of(sites, planned.hops, rain)
           and max_cost == options.max_cost
+          and options.overlap is none
       }
     }
   }
@@ -120,7 +131,7 @@ fn run(options: Options) -> Bool {
     return chosen.verdict is :within(_)
   }
 
-  assessment = budget.assess(sites, planned.budget_s)
+  assessment = budget.assess(sites, planned.budget_s, options.overlap else 0)
   print(report.text(planned, assessment))
   assessment.verdict is :within(_)
 }
@@ -136,7 +147,7 @@ fn main() -> u8 {
 
   // Once the report is written, the exit code is 0 if the total is within the budget and 1 if not.
   claim not io.write_stdout returned _
-    or (any budget.assess(_, allowed) returned assessment {
+    or (any budget.assess(_, allowed, _) returned assessment {
       result == if assessment.total <= allowed { 0 } else { 1 }
     })
     or (any plan.make(_, _, allowed, _) returned chosen {

@@ -14,6 +14,7 @@ pub fn text(route: Route, assessment: Assessment) -> Text {
   hop_table(route, assessment)
     + "\n"
     + verdict_line(assessment.verdict, route.budget_s)
+    + overlap_line(assessment)
     + worst_hop_lines(route, assessment)
 }
 
@@ -57,6 +58,11 @@ fn verdict_line(verdict: Verdict, budget: Seconds) -> Text {
       "The route is within its budget of {budget} s a year, with {spare} s to spare.\n"
     :over(excess, _) => "The route is over its budget of {budget} s a year by {excess} s.\n"
   }
+}
+
+fn overlap_line(assessment: Assessment) -> Text {
+  if assessment.total == assessment.total_without_overlap { return "" }
+  "Without the overlap, the total would be {assessment.total_without_overlap} s.\n"
 }
 
 fn worst_hop_lines(route: Route, assessment: Assessment) -> Text {

@@ -1,0 +1,262 @@
+// These tests run the real main with --overlap, and the real Python model, on a simulated machine.
+import server/scenarios { CommandResult, run_command, write_file }
+import ./main as tool
+
+const samples = `
+  {"regions": {"coast": {"years": 1, "events": [
+    {"depth_db_per_km": 10, "duration_s": 600},
+    {"depth_db_per_km": 15, "duration_s": 300},
+    {"depth_db_per_km": 20, "duration_s": 120},
+    {"depth_db_per_km": 25, "duration_s": 60},
+    {"depth_db_per_km": 30, "duration_s": 30},
+    {"depth_db_per_km": 60, "duration_s": 9}]}}}
+  `
+
+// In that rain, these are down for 210, 210 and 30 s.
+const harbor = `
+  {"name": "Harbor", "length_km": 2, "region": "coast",
+    "eband_margin_db": 32, "fallback_margin_db": 8, "fallback_share": 0.2}
+  `
+
+const ridge = `
+  {"name": "Ridge", "length_km": 4, "region": "coast",
+    "eband_margin_db": 26, "fallback_margin_db": 22, "fallback_share": 0.5}
+  `
+
+const mill = `
+  {"name": "Mill", "length_km": 3, "region": "coast",
+    "eband_margin_db": 29, "fallback_margin_db": 21, "fallback_share": 0.2}
+  `
+
+fn route_of(budget_s: Str, hops: [Str]) -> Text {
+  "\{\"budget_s\": {budget_s}, \"hops\": [{hops.join(", ")}]}"
+}
+
+fn three_hops(budget_s: Str = "315.36") -> Text { route_of(budget_s, [harbor, ridge, mill]) }
+
+fn four_hops(budget_s: Str = "315.36") -> Text {
+  route_of(budget_s, [harbor, ridge, mill, harbor.replace("Harbor", "Depot")])
+}
+
+fn with_tool(scene: fn()) { scenarios.run(tool.main, autostart: false, scene) }
+
+fn run_on(options: Str, route_json: Str, samples_json: Str = samples) -> CommandResult {
+  write_file("route", route_json)
+  write_file("samples", samples_json)
+  run_command("{options} route samples".trim())
+}
+
+test "the Route row, the verdict and the exit code follow the overlap" with scenarios {
+  stdout = """
+    Hop  Name    Region  km  Down s/year  Of budget
+      1  Harbor  coast    2       210.00      66.6%
+      2  Ridge   coast    4       210.00      66.6%
+      3  Mill    coast    3        30.00       9.6%
+         Route                    315.00      99.9%
+
+    The route is within its budget of 315.36 s a year, with 0.36 s to spare.
+    Without the overlap, the total would be 450.00 s.
+    Hop 1 (Harbor) spends the most.
+
+    """
+
+  with_tool(() => {
+    expect run_on("--overlap 30", three_hops()) == CommandResult { stdout }
+  })
+}
+
+test "the advice follows the overlap" with scenarios {
+  stdout = """
+    Hop  Name    Region  km  Down s/year  Of budget
+      1  Harbor  coast    2       210.00      66.6%
+      2  Ridge   coast    4       210.00      66.6%
+      3  Mill    coast    3        30.00       9.6%
+         Route                    360.00     114.2%
+
+    The route is over its budget of 315.36 s a year by 44.64 s.
+    Without the overlap, the total would be 450.00 s.
+    Hop 1 (Harbor) spends the most.
+    To bring the route within budget, cut this hop to 154.20 s. Either will do:
+      an E-band margin of 40.00 dB (now 32.00 dB)
+      a fallback margin of 8.92 dB (now 8.00 dB)
+
+    """
+
+  with_tool(() => {
+    expect run_on("--overlap 20", three_hops()) == CommandResult { exit_code: 1, stdout }
+  })
+}
+
+test "the total is rounded up, and the hop's allowance down" with scenarios {
+  seven_years = samples.replace(`"years": 1`, `"years": 7`)
+  stdout = """
+    Hop  Name    Region  km  Down s/year  Of budget
+      1  Harbor  coast    2        30.00      69.7%
+      2  Ridge   coast    4        30.00      69.7%
+      3  Mill    coast    3         4.29      10.0%
+         Route                     43.08     100.1%
+
+    The route is over its budget of 43.07 s a year by 0.01 s.
+    Without the overlap, the total would be 64.29 s.
+    Hop 1 (Harbor) spends the most.
+    To bring the route within budget, cut this hop to 29.99 s. Either will do:
+      an E-band margin of 40.00 dB (now 32.00 dB)
+      a fallback margin of 8.92 dB (now 8.00 dB)
+
+    """
+
+  with_tool(() => {
+    expect run_on("--overlap 33", three_hops("43.07"), seven_years)
+      == CommandResult { exit_code: 1, stdout }
+  })
+}
+
+test "one hop can mend a route whose other hops are over budget without the overlap"
+    with scenarios {
+  stdout = """
+    Hop  Name    Region  km  Down s/year  Of budget
+      1  Harbor  coast    2       210.00      66.6%
+      2  Ridge   coast    4       210.00      66.6%
+      3  Mill    coast    3        30.00       9.6%
+      4  Depot   coast    2       210.00      66.6%
+         Route                    396.00     125.6%
+
+    The route is over its budget of 315.36 s a year by 80.64 s.
+    Without the overlap, the total would be 660.00 s.
+    Hop 1 (Harbor) spends the most.
+    To bring the route within budget, cut this hop to 75.60 s. Either will do:
+      an E-band margin of 50.00 dB (now 32.00 dB)
+      a fallback margin of 12.26 dB (now 8.00 dB)
+
+    """
+
+  with_tool(() => {
+    expect run_on("--overlap 40", four_hops()) == CommandResult { exit_code: 1, stdout }
+  })
+}
+
+test "if even 0.00 s wouldn't do, the hop gets the usual equal share" with scenarios {
+  stdout = """
+    Hop  Name    Region  km  Down s/year  Of budget
+      1  Harbor  coast    2       210.00      66.6%
+      2  Ridge   coast    4       210.00      66.6%
+      3  Mill    coast    3        30.00       9.6%
+      4  Depot   coast    2       210.00      66.6%
+         Route                    528.00     167.5%
+
+    The route is over its budget of 315.36 s a year by 212.64 s.
+    Without the overlap, the total would be 660.00 s.
+    Hop 1 (Harbor) spends the most.
+    No margin on it is enough, since the other hops alone are over budget.
+    Start by cutting it to an equal share of the budget, 78.84 s. Either will do:
+      an E-band margin of 50.00 dB (now 32.00 dB)
+      a fallback margin of 12.26 dB (now 8.00 dB)
+
+    """
+
+  with_tool(() => {
+    expect run_on("--overlap 20", four_hops()) == CommandResult { exit_code: 1, stdout }
+  })
+}
+
+test "the overlap comes off before the total is held to a year" with scenarios {
+  long_fade = `
+    {"regions": {"coast": {"years": 1, "events": [
+      {"depth_db_per_km": 30, "duration_s": 10000000}]}}}
+    `
+
+  stdout = """
+    Hop  Name    Region  km  Down s/year  Of budget
+      1  Harbor  coast    2  10000000.00      33.4%
+      2  Ridge   coast    4  10000000.00      33.4%
+      3  Mill    coast    3  10000000.00      33.4%
+      4  Depot   coast    2  10000000.00      33.4%
+         Route               30000000.00     100.0%
+
+    The route is within its budget of 30000000.00 s a year, with 0.00 s to spare.
+    Without the overlap, the total would be 31536000.00 s.
+    Hop 1 (Harbor) spends the most.
+
+    """
+
+  with_tool(() => {
+    expect run_on("--overlap 25", four_hops("30000000"), long_fade) == CommandResult { stdout }
+  })
+}
+
+test "a hop that's over budget by itself keeps the route over, until it's mended" with scenarios {
+  stdout = """
+    Hop  Name    Region  km  Down s/year  Of budget
+      1  Harbor  coast    2       210.00     105.0%
+      2  Mill    coast    3        30.00      15.0%
+         Route                    210.00     105.0%
+
+    The route is over its budget of 200.00 s a year by 10.00 s.
+    Without the overlap, the total would be 240.00 s.
+    Hop 1 (Harbor) spends the most.
+    To bring the route within budget, cut this hop to 200.00 s. Either will do:
+      an E-band margin of 40.00 dB (now 32.00 dB)
+      a fallback margin of 8.92 dB (now 8.00 dB)
+
+    """
+
+  with_tool(() => {
+    route_json = route_of("200", [harbor, mill])
+    expect run_on("--overlap 30", route_json) == CommandResult { exit_code: 1, stdout }
+    expect run_on("--overlap 30", route_json.replace(": 32,", ": 40,")).exit_code == 0
+    expect run_on("--overlap 30", route_json.replace(": 32,", ": 39.99,")).exit_code == 1
+    expect run_on("--overlap 30", route_json.replace(": 8,", ": 8.92,")).exit_code == 0
+    expect run_on("--overlap 30", route_json.replace(": 8,", ": 8.91,")).exit_code == 1
+  })
+}
+
+test "an overlap that takes nothing off gives the usual report" with scenarios {
+  with_tool(() => {
+    for route_json in [three_hops("450"), three_hops(), four_hops()] {
+      expect run_on("--overlap 0", route_json) == run_on("", route_json)
+    }
+
+    one_hop = route_of("200", [harbor])
+    expect run_on("--overlap 90", one_hop) == run_on("", one_hop)
+  })
+}
+
+fn refused(message: Str) -> CommandResult {
+  CommandResult { exit_code: 2, stderr: "outage-budget: {message} (see --help)\n" }
+}
+
+test "an overlap must be a whole number from 0 to 90" with scenarios {
+  with_tool(() => {
+    for percent in ["91", "-1"] {
+      expect run_on("--overlap {percent}", three_hops()) == refused("--overlap: must be 0 to 90")
+    }
+
+    for percent in ["1.5", "30%", "some"] {
+      expect run_on("--overlap {percent}", three_hops())
+        == refused("--overlap has to be an integer")
+    }
+
+    expect run_on("--overlap 99999999999999999999", three_hops())
+      == refused("--overlap is out of range")
+    expect run_command("route samples --overlap") == refused("--overlap needs a value after it: N")
+  })
+}
+
+test "no overlap may be used with --plan" with scenarios {
+  with_tool(() => {
+    for options in [
+      "--plan --overlap 20",
+      "--overlap 0 --plan",
+      "--plan --max-cost 5 --overlap 9",
+    ] {
+      expect run_on(options, three_hops())
+        == refused("--overlap can't be used with --plan, which is for the worst case")
+    }
+  })
+}
+
+test "the help describes --overlap" with scenarios {
+  with_tool(() => {
+    expect run_command("--help").stdout.contains("--overlap N   take N percent, 0 to 90, off")
+  })
+}
