@@ -25,10 +25,10 @@ const two_hops = `
 
 fn with_tool(scene: fn()) { scenarios.run(main, autostart: false, scene) }
 
-fn run_on(route_json: Str, samples_json: Str = samples) -> CommandResult {
+fn run_on(route_json: Str, samples_json: Str = samples, options: Str = "") -> CommandResult {
   write_file("route", route_json)
   write_file("samples", samples_json)
-  run_command("route samples")
+  run_command("{options} route samples".trim())
 }
 
 fn with_budget(seconds: Str) -> Text {
@@ -378,6 +378,91 @@ test "the report agrees with a plain model" (
       worst = expected.find(expected.max() else 0) else panic("there's a hop")
       expect ran.stdout.contains("Hop {worst + 1} (hop) spends the most.")
     }
+  })
+}
+
+type PlainOverlap = Int where 0 <= it <= 90
+
+// The figures and the total are in hundredths of a second. These routes never come near a year.
+fn plain_total(figures: [Int], overlap: PlainOverlap) -> Int {
+  var total = (figures.sum() * 100 - figures.sum() * overlap).ceil_div(100)
+  for figure in figures { total = max(total, figure) }
+  total
+}
+
+// The most that one hop can spend with the route within budget, found by trying every amount.
+fn plain_allowance(take figures: List<Int>, hop: Size, budget: Int, overlap: PlainOverlap) -> Int? {
+  for spent in reverse 0..figures[hop] {
+    figures[hop] = spent
+    if plain_total(figures, overlap) <= budget { return spent }
+  }
+
+  none
+}
+
+fn shown(hundredths: Int) -> Text { "{hundredths / 100}.{(hundredths % 100).zero_pad(2)}" }
+
+fn route_of(budget: Int, hops: [Text]) -> Text {
+  "\{\"budget_s\": {shown(budget)}, \"hops\": [{hops.join(", ")}]}"
+}
+
+// The hop as a planner would rewrite it, to follow the report's advice for one band.
+fn PlainHop.json_as_advised(self, report: Str, band: margin.Band) -> Text {
+  (words, field, now) = match band {
+    :eband => ("an E-band margin of ", "eband_margin_db", @eband_db)
+    :fallback => ("a fallback margin of ", "fallback_margin_db", @fallback_db)
+  }
+
+  (_, some(rest)) = report.cut_text(words) else panic("there's advice")
+  @json().replace("\"{field}\": {now}", "\"{field}\": {rest.cut(' ').0}")
+}
+
+test "with an overlap, the report is the plain model's, and the advice holds on a second run" (
+  first: PlainHop,
+  rest: List<PlainHop>,
+  counts: FadeCounts,
+  overlap: PlainOverlap,
+  kept: Percent,
+  is_short: Bool,
+  band: margin.Band,
+) with scenarios {
+  hops = [first] + rest
+  figures = hops.map(hop => hop.seconds_down(counts) * 100)
+  total = plain_total(figures, overlap)
+  worst = figures.find(figures.max() else 0) else panic("there's a hop")
+
+  // The budget is right at the edge of the total with none, some or all of the worst hop's time.
+  var cut = copy figures
+  cut[worst] = figures[worst] * each(0, kept, 100) / 100
+  edge = plain_total(cut, overlap)
+  budget = if is_short { max(edge - 1, 0) } else { edge }
+
+  with_tool(() => {
+    var listed = hops.map(hop => hop.json())
+    ran = run_on(route_of(budget, listed), samples_json(counts), "--overlap {overlap}")
+    expect ran.exit_code == if total > budget { 1 } else { 0 }
+
+    lines = ran.stdout.lines()
+    for i, figure in figures { expect lines[i + 1].words().get(4) == shown(figure) }
+    expect lines[hops.size + 1].words().get(1) == shown(total)
+    expect ran.stdout.contains("Hop {worst + 1} (hop) spends the most.") == (total > 0)
+    if total < figures.sum() {
+      expect lines[hops.size + 4]
+        == "Without the overlap, the total would be {shown(figures.sum())} s."
+    } else {
+      expect not ran.stdout.contains("overlap")
+    }
+
+    if total <= budget { return }
+    allowance = plain_allowance(figures, worst, budget, overlap)
+    expect ran.stdout.contains(match allowance {
+      some(most) => "To bring the route within budget, cut this hop to {shown(most)} s."
+      none => "an equal share of the budget, {shown(budget / hops.size)} s."
+    })
+
+    listed[worst] = hops[worst].json_as_advised(ran.stdout, band)
+    rerun = run_on(route_of(budget, listed), samples_json(counts), "--overlap {overlap}")
+    expect rerun.exit_code == if allowance is none { 1 } else { 0 }
   })
 }
 

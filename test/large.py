@@ -5,9 +5,11 @@ Each hop is compared with a plain count that uses no fit: the time that the samp
 ten seconds or longer kept both bands down.
 """
 import json
+import math
 import os
 import random
 import subprocess
+from fractions import Fraction
 
 YEARS = 1000
 rng = random.Random(1)
@@ -54,6 +56,11 @@ def long_seconds_by_depth(events):
     return totals
 
 
+def run(*options):
+    command = [os.environ["PROGRAM"], *options, "route.json", "samples.json"]
+    return subprocess.run(command, capture_output=True, text=True)
+
+
 def check(regions, hop_count):
     hops = [make_hop(number) for number in range(hop_count)]
     with open("samples.json", "w") as file:
@@ -61,9 +68,7 @@ def check(regions, hop_count):
     with open("route.json", "w") as file:
         json.dump({"budget_s": 300, "hops": hops}, file)
 
-    ran = subprocess.run(
-        [os.environ["PROGRAM"], "route.json", "samples.json"], capture_output=True, text=True
-    )
+    ran = run()
     assert ran.returncode == 1, (ran.returncode, ran.stderr)
     lines = ran.stdout.splitlines()
     reported = [float(line.split()[4]) for line in lines[1 : len(hops) + 1]]
@@ -76,6 +81,13 @@ def check(regions, hop_count):
     assert 0 in reported and max(reported) > 1000, "the route should have both safe and weak hops"
     assert lines[len(hops) + 1].split()[:2] == ["Route", f"{sum(reported):.2f}"]
     assert f"(hop-{reported.index(max(reported))}) spends the most" in ran.stdout
+
+    # An overlap leaves the hops' figures alone, and comes off their sum.
+    lines = run("--overlap", "33").stdout.splitlines()
+    assert [float(line.split()[4]) for line in lines[1 : len(hops) + 1]] == reported
+    left = math.ceil(Fraction(f"{sum(reported):.2f}") * 67) / 100
+    assert lines[len(hops) + 1].split()[:2] == ["Route", f"{left:.2f}"]
+    assert lines[len(hops) + 4] == f"Without the overlap, the total would be {sum(reported):.2f} s."
 
 
 check(make_regions(lambda: rng.randint(1, 400) / 10), hop_count=1000)
