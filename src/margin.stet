@@ -5,14 +5,14 @@ import ./year { Seconds }
 
 pub type Band = eband | fallback
 
-fn Band.of(self, margins: Margins) -> Margin {
+pub fn Band.of(self, margins: Margins) -> Margin {
   match self {
     :eband => margins.eband
     :fallback => margins.fallback
   }
 }
 
-fn Band.set(self, margins: Margins, margin: Margin) -> Margins {
+pub fn Band.set(self, margins: Margins, margin: Margin) -> Margins {
   match self {
     :eband => Margins { ..margins, eband: margin }
     :fallback => Margins { ..margins, fallback: margin }
