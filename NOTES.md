@@ -56,6 +56,7 @@ table in src/bands.stet against it.
 - With an overlap, a hop is still never advised to spend more than the whole budget. If a second hop
   is over the budget by itself, no margin on the worst is enough, and it gets an equal share.
 - `--overlap 0` is refused with `--plan`, like any other overlap.
+- If `--overlap` is given twice, only the last is read.
 - A fade of exactly ten seconds counts. A fade exactly as deep as the margin leaves the band up. A
   total exactly equal to the budget is within it.
 - A fallback whose margin doesn't cover its share of the traffic is down in every fade.

@@ -4,7 +4,8 @@ Works out how many seconds a year rain takes down a route of 80 GHz (E-band) hop
 lower-band radio, and sets that against the operator's budget. Only fades of ten seconds or longer
 count. A Python model, src/fade_durations.py, fits a log-normal distribution to the durations of your
 sample fades, for each rain region and each tenth of a dB/km of depth. With `--plan`, it says which
-of the upgrades that you list to buy.
+of the upgrades that you list to buy. With `--overlap`, it allows for storms that take down several
+hops at once.
 
 ## Running it
 Building takes Python 3.11 or later and a C compiler. Keep the folder main.foreign beside the program.
@@ -46,6 +47,31 @@ event is one fade, with its `depth_db_per_km` at 80 GHz and its `duration_s`. Th
 made up, so plan with your own. The model knows no fade deeper than your deepest event: a hop at
 0.00 s is down for under 0.005 s a year in the sample's rain, and may still meet rarer rain. NOTES.md
 has the radio assumptions.
+
+## Storms that take down several hops
+    tmp/main --overlap 5 example/route.json example/samples.json
+
+    Hop  Name          Region   km  Down s/year  Of budget
+      1  Harbor-Ridge  coast   1.8        72.33      23.0%
+      2  Ridge-Mill    coast   4.2      1695.78     537.8%
+      3  Mill-Depot    inland    3        70.65      22.5%
+         Route                          1746.83     554.0%
+
+    The route is over its budget of 315.36 s a year by 1431.47 s.
+    Without the overlap, the total would be 1838.76 s.
+    Hop 2 (Ridge-Mill) spends the most.
+    To bring the route within budget, cut this hop to 188.97 s. Either will do:
+      an E-band margin of 67.20 dB (now 26.00 dB)
+      a fallback margin of 28.57 dB (now 22.00 dB)
+
+`--overlap N` takes N percent off the sum of the hops, where N is a whole number from 0 to 90. What's
+left is rounded up to 0.01 s and held to a year. **The total never goes below the worst hop's,** since
+the route is down whenever that hop is. So with `--overlap 30`, this route's is 1695.78 s.
+
+The hops' rows don't change. The verdict, the exit code and the advice follow the new total, and the
+usual one is given too if it's higher. The hop is cut to the most that it can spend at the same
+overlap, or to an equal share of the budget if even 0.00 s wouldn't do. Plans are for the worst case,
+so `--overlap` can't be used with `--plan`.
 
 ## Planning upgrades
     tmp/main --plan example/route.json example/samples.json
@@ -89,18 +115,23 @@ The proofs start from the route and the samples as they were read, and are about
   tested.
 - A hop's total is the time in the fades that put both bands below their thresholds, each against its
   own margin, and lies between zero and a year. More margin never raises it.
-- The route's total is the sum of all its hops, up to a year. It's never below the worst hop's, and
-  never above that sum. The hop that's picked as worst is the first of those that spend most.
+- The route's total is the sum of all its hops, less any overlap on the command line, rounded up and
+  held to a year. If the worst hop's is more, it's that. It's never below the worst hop's, and never
+  above the sum. The hop that's picked as worst is the first of those that spend most.
 - The line below the table says "within" if that total is at most the route's budget, and "over" if
   not. Once the report is written, the exit code is 0 or 1 to match. Once it has accepted its
   command line, the program exits with neither unless it has written the report.
 - Without `--plan`, a margin is worked out exactly when the route is over budget. It's the least that
-  meets the stated allowance, and one that's meant to bring the route within budget does.
+  meets the stated allowance. That's the most that the hop can spend with the route within budget at
+  the same overlap, or an equal share if even 0.00 s wouldn't do.
+- In the same rain and at the same overlap, a margin that's meant to bring the route within budget
+  does once it's built, and no smaller one would. If no margin on the hop is said to be enough, none
+  is.
 - With `--plan`, the plan is chosen from all of the route's own upgrades, and no allowed plan beats it
   by the order above, ties included. It never costs more than `--max-cost`, never raises the total,
   and buys nothing unless the route is over budget and the total falls. The verdict and the exit code
   follow its total. If it's over, the least cost of a plan within budget is worked out exactly, or
-  else there is no such plan.
+  else there is no such plan. No plan is made with `--overlap`.
 - In the same rain, a route that's edited as the plan says has the planned total and verdict. That a
   second run of the model gives the same rain is only tested.
 - No report or plan is written if an upgrade repeats a name in its hop, sets a band without its
@@ -127,6 +158,7 @@ breaks the model in each of these ways to show that. An answer that's wrong but 
 
 Besides examples, the hops' figures and the exit code are compared with a plain model on generated
 routes, the figures and the advice on generated fades at the edge of a margin, and the figures with a
-plain count on a route of 1000 hops. Plans are compared with trying every plan on small generated
-routes, which are then edited to match and run again, and with an exact count on fifty hops of ten
-upgrades.
+plain count on a route of 1000 hops. With an overlap, the total and the advice are compared with the
+plain model on generated routes, which are then rebuilt as advised and run again. Plans are compared
+with trying every plan on small generated routes, which are then edited to match and run again, and
+with an exact count on fifty hops of ten upgrades.
