@@ -103,39 +103,46 @@ take about 2 s and 170 MB at the highest costs. Each leg also takes as long as a
 500 upgrades have four legs, in a region with 100,000 different depths, it's about 30 s.
 
 ## How sure it is
-The proofs start from the route and the samples as they were read, and are about runs that finish.
+The proofs start from the command line, the route and the samples as they were read, and are about
+runs that finish. They take the model's answers as given, so they don't show that a figure matches
+real rain. The rules about running again assume that the model answers as it did the first time.
 
 **Proved**
-- Each region on the route is fitted to its own years, and to all of its sample fades of ten seconds
-  or longer. No shorter fade is ever given to the model.
-- A hop has one fade for each depth of long fade that was measured in its own region, to nine decimal
-  places. It's timed from the model's answer for that region and that depth's fit. Its E-band loses
-  that depth times the hop's length. Its fallback loses what the power law gives for its own band
-  and length, plus the cost of its own share. The timing and the power law themselves are only
-  tested.
-- A hop's total is the time in the fades that put both bands below their thresholds, each against its
-  own margin, and lies between zero and a year. More margin never raises it.
-- The route's total is the sum of all its hops, less any overlap on the command line, rounded up and
-  held to a year. If the worst hop's is more, it's that. It's never below the worst hop's, and never
-  above the sum. The hop that's picked as worst is the first of those that spend most.
-- The line below the table says "within" if that total is at most the route's budget, and "over" if
-  not. Once the report is written, the exit code is 0 or 1 to match. Once it has accepted its
-  command line, the program exits with neither unless it has written the report.
-- Without `--plan`, a margin is worked out exactly when the route is over budget. It's the least that
-  meets the stated allowance. That's the most that the hop can spend with the route within budget at
-  the same overlap, or an equal share if even 0.00 s wouldn't do.
-- In the same rain and at the same overlap, a margin that's meant to bring the route within budget
-  does once it's built, and no smaller one would. If no margin on the hop is said to be enough, none
-  is.
-- With `--plan`, the plan is chosen from all of the route's own upgrades, and no allowed plan beats it
-  by the order above, ties included. It never costs more than `--max-cost`, never raises the total,
-  and buys nothing unless the route is over budget and the total falls. The verdict and the exit code
-  follow its total. If it's over, the least cost of a plan within budget is worked out exactly, or
-  else there is no such plan. No plan is made with `--overlap`.
-- In the same rain, a route that's edited as the plan says has the planned total and verdict. That a
-  second run of the model gives the same rain is only tested.
-- No report or plan is written if an upgrade repeats a name in its hop, sets a band without its
-  margin, or has legs that are shorter than its hop.
+
+Each hop:
+- The model is given each of the route's regions with its own years, and all of its fades of ten
+  seconds or longer. It's never given a shorter fade. That short fades add nothing in the later steps
+  is only tested.
+- A hop meets each depth of long fade in its own region's samples once, to nine decimal places. The
+  time at that depth comes from the model's answer for the same region and tenth of a dB/km.
+- The E-band loses the depth times the hop's length. The fallback's loss is worked out for the hop's
+  own band and length, and its share of traffic uses margin as the table above says.
+- A hop's total is the time in the fades that take down both bands, each against its own margin, to
+  the nearest 0.01 s. It's between zero and a year, and more margin never raises it.
+
+The route:
+- Its total is the sum of its hops less any overlap, rounded up and held to a year, or the worst hop's
+  if that's more. It's never above the sum. If hops tie for worst, the first is picked.
+- The line below the table says "within" if the total is at most the budget, and "over" if not. The
+  exit code is 0 or 1 to match. Apart from `--help`, a run gives neither code unless its report was
+  written. With `--plan`, the line and the code follow the planned total.
+
+The advice:
+- A route that's over budget gets a target for its worst hop, and the least margin on each band that
+  meets it. The target is the most that the hop can spend with the route within budget, or an equal
+  share of the budget if even 0.00 s wouldn't do.
+- If a margin is meant to bring the route within budget, it does when you build it and run again with
+  the same overlap. No smaller one would. If no margin on the hop is said to be enough, none is.
+
+A plan:
+- No allowed choice of your upgrades beats it, by the order above, ties included. It never costs more
+  than `--max-cost`, and buys nothing unless the route is over budget and the total falls.
+- If it's over budget, the cost of the cheapest plan within budget is exact. If none is found, there
+  is none.
+- If you edit the route to match it and run again without `--plan` or `--overlap`, you get the planned
+  total and verdict.
+- No plan is made with `--overlap`. No report or plan is written if an upgrade repeats a name in its
+  hop, sets a band without its margin, or has legs that add up to less than its hop.
 
 **Checked on every answer from the model**
 - Its duration shares lie between zero and one, and never rise. There's one for each duration that
@@ -149,8 +156,9 @@ breaks the model in each of these ways to show that. An answer that's wrong but 
 - The fit, and turning its shares into seconds without counting any short fades that it predicts.
   So are dividing that time among the depths that share the fit, and how near it stays to the time
   that was measured.
-- The power law for the fallback's fade. Its coefficients are compared with the curves that they're
-  rounded from, but neither has been checked against the ITU's text (see NOTES.md).
+- That the model answers the same way on a second run.
+- The formula for the fallback's loss, a power law. Its coefficients are compared with the curves that
+  they're rounded from, but neither has been checked against the ITU's text (see NOTES.md).
 - Reading the command line and the files, that valid ones get a report, and what a refusal says.
 - The rest of the report or the plan: that the table, the advice, the verdict's figures and the lines
   after them show the numbers and the upgrades that were worked out.
