@@ -124,10 +124,10 @@ The route:
 - Its total is the sum of its hops less any overlap, rounded up and held to a year, or the worst hop's
   if that's more. It's never above the sum. If hops tie for worst, the first is picked.
 - The line below the table says "within" if the total is at most the budget, and "over" if not. The
-  exit code is 0 or 1 to match. Apart from `--help`, a run gives neither code unless its report was
-  written. With `--plan`, the line and the code follow the planned total.
+  exit code is 0 or 1 to match. Once its command line is accepted, a run gives neither code unless
+  its report was written. With `--plan`, the line and the code follow the planned total.
 
-The advice:
+The advice, without `--plan`:
 - A route that's over budget gets a target for its worst hop, and the least margin on each band that
   meets it. The target is the most that the hop can spend with the route within budget, or an equal
   share of the budget if even 0.00 s wouldn't do.
