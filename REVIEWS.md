@@ -40,3 +40,46 @@ None of these breaks SPEC.md, README.md or NOTES.md, but each could hurt a plann
    `"regions.*.events[0].duration_s": must be 0 to a year`, so each region has to be searched.
 8. **A second `--max-cost` replaces the first.** `--max-cost 100 --max-cost 1000` bought an upgrade for
    900. NOTES.md gives this rule only for `--overlap`.
+
+## 2027-01-07, second review, at 87712cd
+**No bug found.** This review looked where the one above didn't, and its eight points still stand.
+
+### What was tried
+- 500 random routes in up to three regions, with spread-out durations, against the fit's exact
+  integral. Each hop agreed, apart from the rounding up that NOTES.md gives.
+- The same routes with events shuffled, short fades and an unused region added, hops reversed, and
+  upgrades listed. No figure changed. Three copies of a sample over three times the years gave the
+  same report too, except for about 0.1% where durations differed only in their ninth digit.
+- The same routes through older builds. Reports match those from before `--plan` (4bbfa1d), and plans
+  those from before `--overlap` (c15a73d), byte for byte.
+- 300 routes rebuilt as advised, over and over, at five overlaps. Each came within budget in at most
+  one step for each hop.
+- 111,000 very narrow, wide or lopsided fits, in the model alone. No share rose or left zero to one.
+- Some 30 kinds of bad upgrade, each refused by its place and field. Region names that are empty, huge
+  or differ only by a zero byte, extreme years and depths, a byte-order mark, and UTF-16.
+- The program copied to odd folders, run through a link, with no environment or few file handles, and
+  40 times at once. It and its model were killed, interrupted and paused, and the samples replaced,
+  during a run. Each run gave the right report or none, and left no process behind.
+
+### For the owner to decide
+None of these breaks SPEC.md, README.md or NOTES.md. In 9 to 11 the route is one 2 km hop, with margins
+of 30 and 5 dB and a share of 0.2, and the sample spans one year, unless the point says otherwise.
+
+9. **Recording one more outage can turn "over" into "within".** Nine fades of 200 s and one of 1000 s,
+   all at 30 dB/km, give 3046.75 s, which is over a budget of 3000 s. Add a fade of 10 s at that depth,
+   and it's 2815.34 s, with exit code 0. Both are within NOTES.md's 17% of the measured time, but
+   nothing says that more rain can lower a total.
+10. **Fades that a hop rides out can still raise its figure.** With an E-band margin of 30.1 dB, one
+    fade of 1000 s at 15.08 dB/km gives 1000.00 s. Add nine of 200 s at 15.02 dB/km, which that margin
+    covers, and it's 1088.13 s. At 14.92 dB/km they add nothing. This follows from sharing a fit, but a
+    reader of "only while both bands are below their thresholds" wouldn't expect it.
+11. **A calendar year in `years` passes a bad route, with no warning.** A hundred fades of 600 s at
+    30 dB/km with `"years": 2024` give 29.64 s, which is within a budget of 315.36 s. Records pooled from
+    many links could span that long, so a limit may be wrong. Should the report show each region's
+    years and count of long fades? That would help with point 1 too.
+12. **A plan on a very large sample takes up to minutes.** With a million events at 400,000 different
+    depths, fifty hops of ten upgrades took 36 s with two relays among each hop's upgrades, and 104 s
+    when all had four legs. README.md warns of this growth, but the ticket for `--plan` asked for
+    "seconds and not minutes". With the depths rounded to 0.01 dB/km, the 104 s fell to 4 s.
+13. **"Of budget" always rounds up, which neither README.md nor NOTES.md says.** 100 s of a 300 s budget
+    shows as 33.4%.
