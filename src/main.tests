@@ -579,6 +579,46 @@ test "the plan is the plain model's, and the route that's edited to match gets i
   })
 }
 
+type PlainCommand = report | overlap(PlainOverlap) | plan
+
+fn PlainCommand.options(self) -> Text {
+  match self {
+    :report => ""
+    :overlap(percent) => "--overlap {percent}"
+    :plan => "--plan"
+  }
+}
+
+test "a report or a plan gives the warnings that its hops need" (
+  drawn: [(PlainHop, PlainUpgrade?); 3],
+  drawn_counts: FadeCounts,
+  dry: PlainRegion?,
+  budget_s: u8,
+  command: PlainCommand,
+) with scenarios {
+  // A dry region still has its short fades.
+  var counts = drawn_counts
+  if dry is some(region) { counts[Int(region)] = [0; 8] }
+  listed = drawn.map(((hop, slot)) => hop.json([slot].filter_map(upgrade => upgrade)))
+
+  with_tool(() => {
+    ran = run_on(route_of(Int(budget_s) * 100, listed), samples_json(counts), command.options())
+    expect ran.exit_code <= 1
+
+    var warnings = ""
+    for i, (hop, _) in drawn {
+      if counts[Int(hop.region)].all(count => count == 0) {
+        warnings.add(
+          "Hop {i + 1} (hop) wasn't tested: its region has no fade of ten seconds or longer.\n"
+        )
+      }
+    }
+
+    given = ran.stdout.lines().filter(line => line.contains("wasn't tested"))
+    expect given == warnings.lines()
+  })
+}
+
 // The plain model above has depths that are far apart. These fades are close enough to share a fit,
 // and may be at any millionth of a dB/km.
 type WholeDbPerKm = Int where 1 <= it <= 60
