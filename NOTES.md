@@ -69,7 +69,8 @@ table in src/bands.stet against it.
   So, apart from rounding, a total is at least the time that was measured: about 1% more for a large
   log-normal sample, and up to 17% more for a lopsided one.
 - If hops tie for worst, the first is named. If no hop is ever down, none is.
-- A hop in a region that the samples don't list is refused. A region with no events has no outage.
+- A hop in a region that the samples don't list is refused. One in a region with no long fade
+  counts as 0.00 s toward the total and the exit code, though it's said to be untested.
 - Unknown or repeated JSON fields are refused. So are negative numbers, a route with no hops, and
   values that no real path has: a hop over 1000 km, a fade over 1000 dB/km, or a fade or a budget
   over a year.

@@ -44,9 +44,14 @@ answers fail their checks.
 
 **The samples** have `regions`, each with the `years` that were observed and a list of `events`. An
 event is one fade, with its `depth_db_per_km` at 80 GHz and its `duration_s`. The example's events are
-made up, so plan with your own. The model knows no fade deeper than your deepest event: a hop at
-0.00 s is down for under 0.005 s a year in the sample's rain, and may still meet rarer rain. NOTES.md
-has the radio assumptions.
+made up, so plan with your own. NOTES.md has the radio assumptions.
+
+## Warnings
+The model knows no fade deeper than your deepest event: a hop at 0.00 s is down for under 0.005 s a
+year in the sample's rain, and may still meet rarer rain. A report or a plan ends with this line for
+each hop whose region has no long fade, as happens if durations are given in minutes:
+
+    Hop 1 (Harbor) wasn't tested: its region has no fade of ten seconds or longer.
 
 ## Storms that take down several hops
     tmp/main --overlap 5 example/route.json example/samples.json

@@ -2,6 +2,7 @@
 import ./margin { Band, hundredths_with, is_least }
 import ./outage { Margin, Margins, Overlap, hundredths_down, hundredths_left }
 import ./route { Exposure, Site }
+import ./warning { Warning }
 import ./year { Seconds }
 
 pub data Assessment {
@@ -10,6 +11,7 @@ pub data Assessment {
   total_without_overlap: Seconds,
   worst: Size,  // The position of the hop that spends most, or of the first if several tie.
   verdict: Verdict,
+  warnings: List<Warning?>,  // One entry for each hop.
 }
 
 // The report and the exit code both follow this, and don't compare the total with the budget again.
@@ -62,7 +64,8 @@ pub fn assess(hops: [Site], budget: Seconds, overlap: Overlap = 0) -> Assessment
   }
 
   total_without_overlap = outage.of_route(outages)
-  Assessment { hops: outages, total, total_without_overlap, worst, verdict }
+  warnings = hops.map(hop => warning.of(hop, reaches_zero: false))
+  Assessment { hops: outages, total, total_without_overlap, worst, verdict, warnings }
 }
 
 // `others` is the unavailability of each of the other hops.

@@ -7,6 +7,7 @@ import ./outage { hundredths_down }
 import ./route { Hop, Site, are_sites_of }
 import ./search { Choice, Menu, Money, Offer, cost_of, is_best, is_enough, total_of }
 import ./upgrade { edited, legs_are_edited_hops }
+import ./warning { Warning }
 import ./year { Seconds }
 
 pub data Plan {
@@ -16,6 +17,7 @@ pub data Plan {
   cost: Int,
   total: Seconds,
   verdict: Verdict,
+  warnings: List<Warning?>,  // One entry for each hop.
 }
 
 // `enough` is the cost of the cheapest plan within budget, if more money would buy one.
@@ -66,6 +68,9 @@ pub fn make(hops: [Hop], sites: [Site], budget: Seconds, max_cost: Money?) -> Pl
     } else {
       :over(total - budget, found.enough)
     },
+    warnings: List.filled_by(sites.size, i => {
+      warning.of(sites[i], found.choices[i].pick > 0 and found.choices[i].seconds == 0)
+    }),
   }
 }
 

@@ -1,9 +1,9 @@
 // Words a plan of upgrades for the planner.
-import printf
 import unicode
 import ./plan { Plan, Verdict }
 import ./route { Route }
 import ./search { Money }
+import ./warning
 import ./year { Seconds }
 
 pub fn text(route: Route, plan: Plan) -> Text {
@@ -15,7 +15,7 @@ pub fn text(route: Route, plan: Plan) -> Text {
   hop_table(route, plan)
     + "\n"
     + verdict_lines(plan.verdict, route.budget_s)
-    + rarer_rain_lines(route, plan)
+    + warning.lines(route.hops, plan.warnings)
 }
 
 fn hop_table(route: Route, plan: Plan) -> Text {
@@ -56,17 +56,4 @@ fn verdict_lines(verdict: Verdict, budget: Seconds) -> Text {
 fn more_money_line(enough: Money?) -> Text {
   cost = enough else return "No choice of these upgrades is enough.\n"
   "The cheapest plan within budget costs {cost}.\n"
-}
-
-// The model knows no fade deeper than the samples', so 0.00 s isn't a promise.
-fn rarer_rain_lines(route: Route, plan: Plan) -> Text {
-  var lines = ""
-  for i, choice in plan.choices {
-    if choice.pick > 0 and choice.seconds == 0 {
-      name = printf.replace_control_chars(route.hops[i].name)
-      lines.add("Hop {i + 1} ({name}) may still meet rarer rain than the samples hold.\n")
-    }
-  }
-
-  lines
 }

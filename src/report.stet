@@ -3,6 +3,7 @@ import printf
 import unicode
 import ./budget { Assessment, Remedy, Verdict }
 import ./route { Hop, Route }
+import ./warning
 import ./year { Seconds }
 
 pub fn text(route: Route, assessment: Assessment) -> Text {
@@ -16,6 +17,7 @@ pub fn text(route: Route, assessment: Assessment) -> Text {
     + verdict_line(assessment.verdict, route.budget_s)
     + overlap_line(assessment)
     + worst_hop_lines(route, assessment)
+    + warning.lines(route.hops, assessment.warnings)
 }
 
 fn hop_table(route: Route, assessment: Assessment) -> Text {

@@ -20,4 +20,9 @@ with open("route.json", "w") as file:
 command = [os.environ["PROGRAM"], "route.json", "samples.json"]
 ran = subprocess.run(command, capture_output=True, text=True, timeout=30)
 assert ran.returncode == 0, (ran.returncode, ran.stderr)
-assert ran.stdout.endswith("with 40.00 s to spare.\nHop 200000 (cell-199999) spends the most.\n")
+warnings = "".join(
+    f"Hop {number} ({name}) wasn't tested: its region has no fade of ten seconds or longer.\n"
+    for number, name in enumerate(names[:-1], start=1)
+)
+ending = "with 40.00 s to spare.\nHop 200000 (cell-199999) spends the most.\n"
+assert ran.stdout.endswith(ending + warnings)
