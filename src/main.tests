@@ -171,6 +171,31 @@ test "a value that's out of range is refused by name" with scenarios {
   })
 }
 
+test "a calendar year is refused, and doesn't pass a route that's far over budget" with scenarios {
+  events = [`{"depth_db_per_km": 30, "duration_s": 600}`; 100].join(", ")
+  samples_json = `{"regions": {"K": {"years": 2024, "events": [` + events + "]}}}"
+  with_tool(() => {
+    for options in ["", "--plan"] {
+      ran = run_on(with_budget("315.36"), samples_json, options)
+      expect ran.exit_code == 2 and ran.stdout.is_empty()
+      expect ran.stderr.contains(`.years": looks like a calendar year`)
+    }
+
+    expect run_on(with_budget("315.36"), samples_json.replace("2024", "1")).exit_code == 1
+  })
+}
+
+test "other spans are used as they're given, even near a calendar year" with scenarios {
+  fade = `{"depth_db_per_km": 30, "duration_s": 60000}`
+  samples_json = `{"regions": {"K": {"years": 2024, "events": [` + fade + "]}}}"
+  with_tool(() => {
+    for (years, seconds) in [("1899", "31.60"), ("2024.01", "29.64"), ("2101", "28.56")] {
+      ran = run_on(two_hops, samples_json.replace("2024", years))
+      expect ran.exit_code == 0 and ran.stdout.lines()[1].words().get(4) == seconds
+    }
+  })
+}
+
 test "what's missing or misspelled is refused, and never counted as no outage" with scenarios {
   with_tool(() => {
     expect run_command("x y") == refused(`"x": no such file or folder`)
