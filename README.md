@@ -46,6 +46,10 @@ answers fail their checks.
 event is one fade, with its `depth_db_per_km` at 80 GHz and its `duration_s`. The example's events are
 made up, so plan with your own. NOTES.md has the radio assumptions.
 
+`years` must be above 0. A whole number from 1900 to 2100 looks like a calendar year, and is refused,
+even in a region that no hop is in. If your pooled records do span that long, add a fraction, as in
+2024.01.
+
 ## Warnings
 The model knows no fade deeper than your deepest event: a hop at 0.00 s is down for under 0.005 s a
 year in the sample's rain, and may still meet rarer rain. A report or a plan ends with this line for

@@ -11,7 +11,12 @@ pub data Samples is Json { regions: Map<Text, Region> }
 pub data Region is Json { years: Years, events: List<Event> }
 pub data Event is Json { depth_db_per_km: MeasuredDepth, duration_s: MeasuredSeconds }
 
-pub type Years = F64 where 0.0 < it <= F64.max_value(), "must be above 0"
+// The span of a region's records. A calendar year here would spread its fades over two millennia.
+pub type Years = F64
+  where 0.0 < it <= F64.max_value(), "must be above 0",
+    not (1900.0 <= it <= 2100.0 and it == it.floor()),
+    "looks like a calendar year, but must be the number of years that were observed"
+
 pub type MeasuredDepth = F64 where 0.0 <= it <= 1000.0, "must be 0 to 1000"
 pub type MeasuredSeconds = F64 where 0.0 <= it <= F64(seconds_in_year), "must be 0 to a year"
 

@@ -131,8 +131,9 @@ test "the fit stays near the time that was measured, however unlike the fades ar
   for (doublings, repeats) in rest { events.grow_by(repeats, (5.0, F64(10 << doublings))) }
   measured = events.sum(event => event.1)
 
-  // Over as many years as there are fades, the time can't fill the year.
-  years = F64(events.size)
+  // Over more years than there are fades, the time can't fill the year. The half keeps the span
+  // from being taken for a calendar year.
+  years = F64(events.size) + 0.5
   [rain] = rain_of(events, years) else panic("there's one depth")
   expect measured / years - 1e-6 <= F64(rain.yearly) / 1e6 <= measured / years * 1.17
 }

@@ -185,6 +185,13 @@ test "a calendar year is refused, and doesn't pass a route that's far over budge
   })
 }
 
+test "a calendar year is refused even in a region that no hop is in" with scenarios {
+  with_tool(() => {
+    ran = run_on(two_hops, samples.replace(`"years": 1`, `"years": 1900`))
+    expect ran.exit_code == 2 and ran.stderr.contains("looks like a calendar year")
+  })
+}
+
 test "other spans are used as they're given, even near a calendar year" with scenarios {
   fade = `{"depth_db_per_km": 30, "duration_s": 60000}`
   samples_json = `{"regions": {"K": {"years": 2024, "events": [` + fade + "]}}}"
