@@ -59,3 +59,150 @@ test "one fade of exactly ten seconds tests a hop, however shallow it is" with s
     expect ran.exit_code == 0 and not ran.stdout.contains("wasn't tested")
   })
 }
+
+const mill = `
+  {"name": "Mill", "length_km": 1, "region": "coast",
+    "eband_margin_db": 45, "fallback_margin_db": 21, "fallback_share": 0.2}
+  `
+
+const rarer_rain = "Hop 1 (Harbor) may still meet rarer rain than the samples hold.\n"
+
+fn harbor_on_coast() -> Text { harbor.replace("inland", "coast") }
+
+// The coast has one fade of 200 s at each of these depths.
+fn coast_with(depths: [Str], years: Int = 1) -> Text {
+  events = depths.map(depth => "\{\"depth_db_per_km\": {depth}, \"duration_s\": 200}")
+  "\{\"regions\": \{\"coast\": \{\"years\": {years}, \"events\": [{events.join(", ")}]}}}"
+}
+
+test "each hop at 0.00 s in a report gets one warning" with scenarios {
+  ridge = `
+    {"name": "Ridge", "length_km": 4, "region": "coast",
+      "eband_margin_db": 26, "fallback_margin_db": 22, "fallback_share": 0.5}
+    `
+
+  stdout = """
+    Hop  Name    Region  km  Down s/year  Of budget
+      1  Harbor  inland   2         0.00       0.0%
+      2  Ridge   coast    4       210.00      66.6%
+      3  Mill    coast    1         0.00       0.0%
+         Route                    210.00      66.6%
+
+    The route is within its budget of 315.36 s a year, with 105.36 s to spare.
+    Hop 2 (Ridge) spends the most.
+    Hop 1 (Harbor) wasn't tested: its region has no fade of ten seconds or longer.
+    Hop 3 (Mill) may still meet rarer rain than the samples hold.
+
+    """
+
+  with_tool(() => {
+    expect run_on("", route_of("315.36", [harbor, ridge, mill])) == CommandResult { stdout }
+  })
+}
+
+test "each hop that's planned at 0.00 s gets one warning, upgraded or not" with scenarios {
+  dish = `0.2, "upgrades": [{"name": "Dish", "cost": 900, "eband_margin_db": 60}]`
+  depot = harbor.replace("Harbor", "Depot").replace("0.2", dish)
+  weak = harbor_on_coast().replace(": 30", ": 32").replace(": 5", ": 8").replace("0.2", dish)
+  no_events = samples[..samples.find_last('[') else panic("inland has a list")] + "[]}}}"
+  stdout = """
+    Hop  Name    Upgrade  Cost  Now s/year  Planned s/year
+      1  Mill    -           0        0.00            0.00
+      2  Depot   -           0        0.00            0.00
+      3  Harbor  Dish      900      210.00            0.00
+         Route             900      210.00            0.00
+
+    With this plan the route is within its budget of 100.00 s a year, with 100.00 s to spare.
+    Hop 1 (Mill) may still meet rarer rain than the samples hold.
+    Hop 2 (Depot) wasn't tested: its region has no fade of ten seconds or longer.
+    Hop 3 (Harbor) may still meet rarer rain than the samples hold.
+
+    """
+
+  with_tool(() => {
+    expect run_on("--plan", route_of("100", [mill, depot, weak]), no_events)
+      == CommandResult { stdout }
+  })
+}
+
+test "advice that only just clears the deepest sample gets a warning, and so does building it"
+    with scenarios {
+  stdout = """
+    Hop  Name    Region  km  Down s/year  Of budget
+      1  Harbor  coast    2       200.00          -
+      2  Mill    coast    1         0.00          -
+         Route                    200.00          -
+
+    The route is over its budget of 0.00 s a year by 200.00 s.
+    Hop 1 (Harbor) spends the most.
+    To bring the route within budget, cut this hop to 0.00 s. Either will do:
+      an E-band margin of 60.00 dB (now 30.00 dB)
+      a fallback margin of 15.91 dB (now 5.00 dB)
+    Hop 1 (Harbor) may still meet rarer rain than the samples hold.
+    Hop 2 (Mill) may still meet rarer rain than the samples hold.
+
+    """
+
+  with_tool(() => {
+    expect run_on("", route_of("0", [harbor_on_coast(), mill]), coast_with(["30"]))
+      == CommandResult { exit_code: 1, stdout }
+
+    built = harbor_on_coast().replace(": 30", ": 60")
+    expect run_on("", route_of("0", [built]), coast_with(["30"])).stdout.ends_with(rarer_rain)
+  })
+}
+
+// The hop may spend the time of one of two fades. Where they're close, the hundredth of a dB that
+// covers the first on one band covers the second too.
+table TwoFades  | first: Str | second: Str | eband: Str | fallback: Str | is_warned: Bool {
+  neither_band  | "20"       | "30"        | "40.00"    | "8.92"        | false
+  only_eband    | "29.996"   | "29.999"    | "60.00"    | "15.90"       | true
+  only_fallback | "30"       | "30.01"     | "60.00"    | "15.91"       | true
+}
+
+test "advice gets a warning if either margin leaves 0.00 s, whatever the hop may spend"
+    with scenarios {
+  with_tool(() => {
+    for row in TwoFades.all {
+      ran = run_on("", route_of("200", [harbor_on_coast()]), coast_with([row.first, row.second]))
+      advice = """
+        cut this hop to 200.00 s. Either will do:
+          an E-band margin of {row.eband} dB (now 30.00 dB)
+          a fallback margin of {row.fallback} dB (now 5.00 dB)
+
+        """
+
+      expect ran.stdout.ends_with(advice + if row.is_warned { rarer_rain } else { "" })
+    }
+  })
+}
+
+test "advice for an equal share gets a warning too, and only on its own hop" with scenarios {
+  with_tool(() => {
+    ran = run_on("", route_of("100", [harbor_on_coast(), harbor_on_coast()]), coast_with(["30"]))
+    expect ran.stdout.contains("an equal share of the budget, 50.00 s")
+    expect ran.stdout.ends_with("(now 5.00 dB)\n" + rarer_rain)
+  })
+}
+
+test "a hop that's only rounded to 0.00 s gets a warning, and one at 0.01 s doesn't"
+    with scenarios {
+  route_json = route_of("1", [harbor_on_coast()])
+  with_tool(() => {
+    for options in ["", "--plan"] {
+      expect run_on(options, route_json, coast_with(["30"], 40_010)).stdout.ends_with(rarer_rain)
+      expect not run_on(options, route_json, coast_with(["30"], 40_000)).stdout.contains("rarer")
+    }
+  })
+}
+
+test "a hop's name can't drive the terminal from a warning" with scenarios {
+  hops = [harbor.replace("Harbor", `\u001b[2J`), mill.replace("Mill", `a\nb`)]
+  with_tool(() => {
+    expect run_on("", route_of("0", hops)).stdout.ends_with("""
+      Hop 1 (\u{fffd}[2J) wasn't tested: its region has no fade of ten seconds or longer.
+      Hop 2 (a\u{fffd}b) may still meet rarer rain than the samples hold.
+
+      """)
+  })
+}
