@@ -621,7 +621,13 @@ fn PlainCommand.options(self) -> Text {
   }
 }
 
-test "a report or a plan gives the warnings that its hops need" (
+// In a plan, it's the planned figure that counts.
+fn shows_zero(output: Str, hop: Size) -> Bool {
+  column = if output.contains("Planned s/year") { 5 } else { 4 }
+  output.lines()[hop + 1].words().get(column) == "0.00"
+}
+
+test "a report or a plan ends with the warnings that its hops need, and has no others" (
   drawn: [(PlainHop, PlainUpgrade?); 3],
   drawn_counts: FadeCounts,
   dry: PlainRegion?,
@@ -632,22 +638,35 @@ test "a report or a plan gives the warnings that its hops need" (
   var counts = drawn_counts
   if dry is some(region) { counts[Int(region)] = [0; 8] }
   listed = drawn.map(((hop, slot)) => hop.json([slot].filter_map(upgrade => upgrade)))
+  budget = Int(budget_s) * 100
 
   with_tool(() => {
-    ran = run_on(route_of(Int(budget_s) * 100, listed), samples_json(counts), command.options())
+    ran = run_on(route_of(budget, listed), samples_json(counts), command.options())
     expect ran.exit_code <= 1
 
     var warnings = ""
     for i, (hop, _) in drawn {
+      // Whether 0.00 s is shown now, or when either margin is built as it's advised.
+      var is_ever_zero = shows_zero(ran.stdout, i)
+      if ran.exit_code == 1 and ran.stdout.contains("Hop {i + 1} (hop) spends the most.") {
+        for band in margin.Band.all {
+          rebuilt = route_of(budget, [hop.json_as_advised(ran.stdout, band)])
+          if shows_zero(run_on(rebuilt, samples_json(counts)).stdout, 0) { is_ever_zero = true }
+        }
+      }
+
       if counts[Int(hop.region)].all(count => count == 0) {
         warnings.add(
           "Hop {i + 1} (hop) wasn't tested: its region has no fade of ten seconds or longer.\n"
         )
+      } else if is_ever_zero {
+        warnings.add("Hop {i + 1} (hop) may still meet rarer rain than the samples hold.\n")
       }
     }
 
-    given = ran.stdout.lines().filter(line => line.contains("wasn't tested"))
-    expect given == warnings.lines()
+    expect ran.stdout.ends_with(warnings)
+    before = ran.stdout.trim_suffix(warnings)
+    expect not before.contains("wasn't tested") and not before.contains("rarer rain")
   })
 }
 
