@@ -30,6 +30,8 @@ table in src/bands.stet against it.
     the same exit code.
 13. Without `--plan`, valid upgrades change nothing.
 14. Without `--overlap`, nothing is taken off for shared storms. Nothing ever is in a plan.
+15. A hop that's shown at 0.00 s, or that the advice would bring there, always comes with one of the
+    two warnings. In a plan, that goes by the planned figure.
 
 ## Other rules
 - The share of traffic that must survive raises the fallback's threshold, since more traffic needs a

@@ -52,10 +52,15 @@ even in a region that no hop is in. If your pooled records do span that long, ad
 
 ## Warnings
 The model knows no fade deeper than your deepest event: a hop at 0.00 s is down for under 0.005 s a
-year in the sample's rain, and may still meet rarer rain. A report or a plan ends with this line for
-each hop whose region has no long fade, as happens if durations are given in minutes:
+year in the sample's rain. So a report or a plan ends with one warning for each such hop, in hop order:
 
     Hop 1 (Harbor) wasn't tested: its region has no fade of ten seconds or longer.
+    Hop 3 (Mill) may still meet rarer rain than the samples hold.
+
+A hop gets the first if its region has no long fade, as may happen if durations are given in minutes,
+and otherwise the second. In a plan, it's the planned figure that counts, upgraded or not. The hop
+that's advised gets the second too, if either advised margin would leave it at 0.00 s. Warnings don't
+change the exit code.
 
 ## Storms that take down several hops
     tmp/main --overlap 5 example/route.json example/samples.json
@@ -97,8 +102,7 @@ A plan takes at most one upgrade for each hop, and `--max-cost N` allows only pl
 less. You get the cheapest allowed plan that's within budget, and among equals the one with the least
 total. If there's none, you get the least total as cheaply as it can be had, the exit code is 1, and
 the report says what a plan within budget would cost, or that no choice is enough. If plans still
-tie, the first hop where they differ is left alone, or else gets the upgrade that's listed first. An
-upgraded hop that's planned at 0.00 s gets a warning that it may still meet rarer rain.
+tie, the first hop where they differ is left alone, or else gets the upgrade that's listed first.
 
 | An upgrade's field | Meaning |
 |-|-|

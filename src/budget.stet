@@ -64,7 +64,12 @@ pub fn assess(hops: [Site], budget: Seconds, overlap: Overlap = 0) -> Assessment
   }
 
   total_without_overlap = outage.of_route(outages)
-  warnings = hops.map(hop => warning.of(hop, reaches_zero: false))
+  warnings = List.filled_by(hops.size, i => {
+    is_advised_to_zero =
+      i == worst and verdict is :over(_, remedy) and remedy.leaves_zero(hops[i].exposure())
+    warning.of(hops[i], reaches_zero: outages[i] == 0 or is_advised_to_zero)
+  })
+
   Assessment { hops: outages, total, total_without_overlap, worst, verdict, warnings }
 }
 
@@ -101,6 +106,11 @@ fn remedy_for(hop: Exposure, others: [Seconds], budget: Seconds, overlap: Overla
   }
 
   Remedy { aim, allowance, margins }
+}
+
+// Whether either margin would leave the hop at 0.00 s. It can, even if the allowance is more.
+fn Remedy.leaves_zero(self, hop: Exposure) -> Bool {
+  Band.all.any(band => outage.of_hop(hop.fades, band.set(hop.margins, band.of(@margins))) == 0)
 }
 
 // A route of `others`, and one more hop that's down for this long, is within a budget of less than

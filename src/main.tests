@@ -101,6 +101,7 @@ test "when one hop can't mend the route, it's given an equal share" with scenari
       Start by cutting it to an equal share of the budget, 7.49 s. Either will do:
         an E-band margin of 75.00 dB (now 30.00 dB)
         a fallback margin of 21.65 dB (now 12.00 dB)
+      Hop 2 (Mill) may still meet rarer rain than the samples hold.
 
       """)
   })
@@ -130,6 +131,7 @@ test "a margin that covers a fade of 7.25 dB/km keeps the hop up" with scenarios
     expect run_on(route_json, samples_json).stdout.ends_with("""
         an E-band margin of 29.00 dB (now 28.99 dB)
         a fallback margin of 4.19 dB (now 4.18 dB)
+      Hop 1 (Ridge) may still meet rarer rain than the samples hold.
 
       """)
   })

@@ -69,7 +69,7 @@ pub fn make(hops: [Hop], sites: [Site], budget: Seconds, max_cost: Money?) -> Pl
       :over(total - budget, found.enough)
     },
     warnings: List.filled_by(sites.size, i => {
-      warning.of(sites[i], found.choices[i].pick > 0 and found.choices[i].seconds == 0)
+      warning.of(sites[i], reaches_zero: found.choices[i].seconds == 0)
     }),
   }
 }

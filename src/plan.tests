@@ -234,11 +234,13 @@ test "--max-cost is a whole number from 0 up, and needs --plan" with scenarios {
   })
 }
 
-test "a hop that's at 0.00 s without an upgrade gets no warning" with scenarios {
+test "a hop that's at 0.00 s without an upgrade gets a warning too" with scenarios {
   with_tool(() => {
     ran = run_on("--plan", three_hops.replace(`: 29,`, `: 90,`))
     expect ran.stdout.contains("0        0.00            0.00\n")
-    expect ran.stdout.ends_with("s to spare.\n")
+    expect ran.stdout.ends_with(
+      "s to spare.\nHop 3 (Mill) may still meet rarer rain than the samples hold.\n"
+    )
   })
 }
 
