@@ -234,6 +234,23 @@ test "--max-cost is a whole number from 0 up, and needs --plan" with scenarios {
   })
 }
 
+test "a second --max-cost is refused, so no plan costs more than either" with scenarios {
+  stderr = "outage-budget: --max-cost was given twice (see --help)\n"
+  with_tool(() => {
+    for options in [
+      "--plan --max-cost 100 --max-cost 1000",
+      "--plan --max-cost 1000 --max-cost 100",
+      "--plan --max-cost 100 --max-cost 100",
+      "--max-cost=100 --plan --max-cost 1000",
+    ] {
+      expect run_on(options, three_hops) == CommandResult { exit_code: 2, stderr }
+    }
+
+    expect run_command("--plan --max-cost 100 route samples --max-cost=1000")
+      == CommandResult { exit_code: 2, stderr }
+  })
+}
+
 test "a hop that's at 0.00 s without an upgrade gets a warning too" with scenarios {
   with_tool(() => {
     ran = run_on("--plan", three_hops.replace(`: 29,`, `: 90,`))

@@ -242,6 +242,19 @@ test "an overlap must be a whole number from 0 to 90" with scenarios {
   })
 }
 
+test "a second --overlap is refused, whatever the values are" with scenarios {
+  with_tool(() => {
+    for options in [
+      "--overlap 999 --overlap 10",
+      "--overlap 10 --overlap 999",
+      "--overlap 10 --overlap 10",
+      "--overlap=0 --overlap 30",
+    ] {
+      expect run_on(options, three_hops()) == refused("--overlap was given twice")
+    }
+  })
+}
+
 test "no overlap may be used with --plan" with scenarios {
   with_tool(() => {
     for options in [
