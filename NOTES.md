@@ -22,10 +22,10 @@ table in src/bands.stet against it.
 8. The time at each sampled depth is counted once. None is lost or doubled.
 9. A hop is judged by its own region, length, band and share, with each margin on its own band.
 10. The exit code and the report agree on whether the route is within its budget.
-11. No allowed plan beats the one that I'm given, and mine never costs more than I allowed. A plan
-    within budget beats one that's over. Within budget, the cheaper wins, and then the lower total.
-    Over it, the lower total wins, and then the cheaper. If they still tie, the first hop where they
-    differ decides: leaving it alone wins, and then the upgrade that's listed first.
+11. No allowed plan beats the one that I'm given, and mine never costs more than any limit that I gave.
+    A plan within budget beats one that's over. Within budget, the cheaper wins, and then the lower
+    total. Over it, the lower total wins, and then the cheaper. If they still tie, the first hop where
+    they differ decides: leaving it alone wins, and then the upgrade that's listed first.
 12. If I edit the route as the plan says and run it without `--plan`, I get the planned total and
     the same exit code.
 13. Without `--plan`, valid upgrades change nothing.
@@ -58,7 +58,6 @@ table in src/bands.stet against it.
 - With an overlap, a hop is still never advised to spend more than the whole budget. If a second hop
   is over the budget by itself, no margin on the worst is enough, and it gets an equal share.
 - `--overlap 0` is refused with `--plan`, like any other overlap.
-- If `--overlap` is given twice, only the last is read.
 - A fade of exactly ten seconds counts. A fade exactly as deep as the margin leaves the band up. A
   total exactly equal to the budget is within it.
 - A fallback whose margin doesn't cover its share of the traffic is down in every fade.

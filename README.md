@@ -27,7 +27,8 @@ Building takes Python 3.11 or later and a C compiler. Keep the folder main.forei
 
 It exits with 0 if the route is within its budget, 1 if it's over, 2 for input that can't be used or
 a model that can't start, 3 if the report couldn't be written, and 101 if the model crashes or its
-answers fail their checks.
+answers fail their checks. `--max-cost` or `--overlap` is refused if it's given twice, even with the
+same value.
 
 **The route** has `budget_s`, the seconds of unavailability allowed each year, and a list of `hops`:
 

@@ -157,7 +157,10 @@ fn main() -> u8 {
   // A route that wasn't assessed and reported is never said to be within its budget, or over it.
   claim if result <= 1 { cli.read<Options> failed _ or io.write_stdout returned _ }
 
-  options = cli.read<Options>("outage-budget") catch e { return cli.report(e) }
+  options = cli.read<Options>("outage-budget", reject_repeats: true) catch e {
+    return cli.report(e)
+  }
+
   is_within = run(options) catch failure {
     return match failure {
       :bad_input(message) => io.report(2, "outage-budget: {message}")
