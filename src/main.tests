@@ -154,10 +154,10 @@ table BadRoute | good: Str | bad: Str | message: Str {
 }
 
 table BadSamples | good: Str | bad: Str | message: Str {
-  years          | `: 2,`    | `: 0,`   | `"regions.*.years, line 2": must be above 0`
-  duration       | `600`     | `-1`     | `"regions.*.events[0].duration_s, line 3": must be 0 to a year`
-  depth          | `90`      | `"NaN"`  | `"regions.*.events[3].depth_db_per_km, line 6": must be 0 to 1000`
-  twice          | `"dry"`   | `"K"`    | `"regions.*, line 7": appears twice`
+  years          | `: 2,`    | `: 0,`   | `"regions.K.years, line 2": must be above 0`
+  duration       | `600`     | `-1`     | `"regions.K.events[0].duration_s, line 3": must be 0 to a year`
+  depth          | `90`      | `"NaN"`  | `"regions.K.events[3].depth_db_per_km, line 6": must be 0 to 1000`
+  twice          | `"dry"`   | `"K"`    | `"regions.K, line 7": appears twice`
 }
 
 test "a value that's out of range is refused by name" with scenarios {
@@ -170,6 +170,44 @@ test "a value that's out of range is refused by name" with scenarios {
       expect run_on(two_hops, samples.replace(row.good, row.bad))
         == refused("samples: {row.message}")
     }
+  })
+}
+
+// The second of three regions has this name, as it's written in JSON, and a duration of -1.
+fn with_bad_region(name: Str) -> Text {
+  good = `{"years": 1, "events": []}`
+  bad = `{"years": 1, "events": [{"depth_db_per_km": 3, "duration_s": -1}]}`
+  "\{\"regions\": \{\"K\": {good}, \"{name}\": {bad}, \"L\": {good}}}"
+}
+
+test "a refusal of the samples names the region, in full and without control characters"
+    with scenarios {
+  long = "n".repeat(2000)
+  with_tool(() => {
+    for (written, name) in [
+      ("inland", "inland"),
+      ("", ""),
+      ("St. Mary's Bay", "St. Mary's Bay"),
+      (`Z\u00fcrich`, "Zürich"),
+      (long[..], long[..]),
+      (`\u001b[2J\n\u009b\u202e`, "\u{fffd}[2J\u{fffd}\u{fffd}\u{fffd}"),
+    ] {
+      ran = run_on(two_hops, with_bad_region(written))
+      expect ran == refused("samples: \"regions.{name}.events[0].duration_s\": must be 0 to a year")
+    }
+  })
+}
+
+test "a refusal of the whole file names no region" with scenarios {
+  with_tool(() => {
+    expect run_on(two_hops, `{"regions": [{"K": 1}]}`)
+      == refused(`samples: "regions": must be an object`)
+    expect run_on(two_hops, `{"regions.K": {"L": 1}}`)
+      == refused("samples: line 1: regions.K isn't allowed here. Did you mean regions?")
+    expect run_on(two_hops, `{"regions": {"K": {"years": 1, "events": []}}, "regions": {"L": 1}}`)
+      == refused(`samples: "regions": appears twice`)
+    expect run_on(two_hops, `{"regions": {"K": {"years": 1,}}}`)
+      == refused("samples: must be JSON, but has a syntax error at byte 30")
   })
 }
 
