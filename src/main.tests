@@ -1,4 +1,5 @@
 // These tests run the real main, and the real Python model, on a simulated machine.
+import printf
 import server/scenarios { CommandResult, run_command, start_command, write_file }
 import ./margin
 import ./outage
@@ -195,6 +196,55 @@ test "a refusal of the samples names the region, in full and without control cha
       ran = run_on(two_hops, with_bad_region(written))
       expect ran == refused("samples: \"regions.{name}.events[0].duration_s\": must be 0 to a year")
     }
+  })
+}
+
+// Ways to spoil a region, with the place in it and the start of the reason.
+table BadRegion | source: Str                            | place: Str                   | reason: Str {
+  not_object    | `7`                                    | ""                           | "must be an object"
+  no_years      | `{"events": []}`                       | ".years"                     | "is needed"
+  no_span       | `{"years": 0, "events": []}`           | ".years"                     | "must be above 0"
+  calendar      | `{"events": [], "years": 2100}`        | ".years"                     | "looks like a calendar year"
+  repeated      | `{"years": 1, "years": 1}`             | ".years"                     | "appears twice"
+  unknown       | `{"years": 1, "events": [], "a.b": 1}` | ""                           | "line "
+  half_pair     | `{"\ud800": 1}`                        | ""                           | "has half of a surrogate pair"
+  null          | `{"years": 1, "events": null}`         | ".events"                    | "is null"
+  no_depth      | `{"events": [{"duration_s": 1}]}`      | ".events[0].depth_db_per_km" | "is needed"
+  duration      | `{"events": [{"duration_s": -1}]}`     | ".events[0].duration_s"      | "must be 0 to a year"
+}
+
+test "whatever is wrong with a region, the refusal gives its name, the place and the reason" (
+  earlier: List<Text>,
+  name: Text,
+  later: List<Text>,
+  fault: BadRegion,
+  is_on_lines: Bool,
+  has_byte_order_mark: Bool,
+) with scenarios {
+  var members = List<Text>(), taken = Set.of([name])
+  for i, other in earlier + [name] + later {
+    if i == earlier.size {
+      members.push("{json.quote(name)}:{fault.source}")
+    } else if not taken.has(other) {
+      members.push(json.quote(other) + `:{"years":1,"events":[]}`)
+    }
+
+    taken.add(other)
+  }
+
+  start = if has_byte_order_mark { "\u{feff}" } else { "" }
+  gap = if is_on_lines { "\n" } else { "" }
+  source = "{start}\{\"regions\":\{{members.join(",{gap}")}}{gap}}{gap}"
+
+  // The line is given too, unless it's the first or it's in the reason.
+  line = 1 + Set.of(earlier).count(other => other != name)
+  at_line = if is_on_lines and line > 1 and fault != :unknown { ", line {line}" } else { "" }
+  place = "regions.{printf.replace_control_chars(name)}{fault.place}{at_line}"
+  with_tool(() => {
+    ran = run_on(two_hops, source)
+    expect ran.exit_code == 2 and ran.stdout.is_empty()
+    expect ran.stderr.starts_with("outage-budget: samples: \"{place}\": {fault.reason}")
+    expect not ran.stderr.trim_suffix("\n").char_list().any(c => c.is_unsafe_to_print())
   })
 }
 
