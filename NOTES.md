@@ -57,6 +57,7 @@ table in src/bands.stet against it.
   it's compared with is at most a year.
 - With an overlap, a hop is still never advised to spend more than the whole budget. If a second hop
   is over the budget by itself, no margin on the worst is enough, and it gets an equal share.
+- `--plan` may be given twice.
 - `--overlap 0` is refused with `--plan`, like any other overlap.
 - A fade of exactly ten seconds counts. A fade exactly as deep as the margin leaves the band up. A
   total exactly equal to the budget is within it.
@@ -82,5 +83,8 @@ table in src/bands.stet against it.
 - A hop with an empty list of upgrades isn't one of the 50 that may list any.
 - An upgrade may change nothing, or make its hop worse. It's accepted, and never bought. A field
   that's null is refused, as it is in a hop.
+- A refusal of the samples names the region, as in `regions.inland.events[0].duration_s`, with U+FFFD
+  for each control character. A file that isn't JSON, as with a stray comma or a bare NaN, is refused
+  as a whole, by the byte at fault and with no region.
 - A refusal names an upgrade by its place, counted from 0, as in `hops[1].upgrades[0].cost`. Of two
   upgrades with the same name, the later is at fault. Names are compared exactly.

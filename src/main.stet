@@ -5,13 +5,13 @@
 import cli
 import io
 import json { Json }
-import system
 import ./budget
 import ./climate { Samples }
 import ./fade_model
 import ./outage { Overlap }
 import ./plan
 import ./plan_report
+import ./refusal
 import ./report
 import ./route { Route, UnknownRegion, are_sites_of }
 import ./search { Money }
@@ -95,15 +95,8 @@ claim never uses Stdout except [io.write_stdout, cli.read, cli.report]
 
 fn read<T: Json + Owned>(file: cli.File) -> T {
   bytes = io.read(file.path()) catch e { fail Failure.bad_input("{e}") }
-  json.decode_strict<T>(bytes) catch e { fail Failure.bad_input("{file}: {refusal(e)}") }
-}
-
-// The usual message may leave out an unknown field's name, which an upgrade's has to give.
-fn refusal(e: json.Error) -> LogLine {
-  if e.path.starts_with("hops[") and e.path.contains("].upgrades[") {
-    system.unquoted_line(e.public_message())
-  } else {
-    "{e}"
+  json.decode_strict<T>(bytes) catch e {
+    fail Failure.bad_input("{file}: {refusal.message(e, bytes)}")
   }
 }
 

@@ -236,9 +236,14 @@ test "whatever is wrong with a region, the refusal gives its name, the place and
   gap = if is_on_lines { "\n" } else { "" }
   source = "{start}\{\"regions\":\{{members.join(",{gap}")}}{gap}}{gap}"
 
-  // The line is given too, unless it's the first or it's in the reason.
+  // The place has its line, unless that's the first, or the fault is in a field's name.
   line = 1 + Set.of(earlier).count(other => other != name)
-  at_line = if is_on_lines and line > 1 and fault != :unknown { ", line {line}" } else { "" }
+  at_line = if is_on_lines and line > 1 and fault is not :unknown | :half_pair {
+    ", line {line}"
+  } else {
+    ""
+  }
+
   place = "regions.{printf.replace_control_chars(name)}{fault.place}{at_line}"
   with_tool(() => {
     ran = run_on(two_hops, source)
