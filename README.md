@@ -158,6 +158,13 @@ A plan:
 - No plan is made with `--overlap`. No report or plan is written if an upgrade repeats a name in its
   hop, sets a band without its margin, or has legs that add up to less than its hop.
 
+The warnings:
+- A hop whose figure is 0.00 s, or planned at that, has a warning. So does the advised hop if either
+  margin would leave it there, and no other hop does. It's "wasn't tested" just if the hop's region
+  has no fade of ten seconds or longer.
+- Each warning has a line in the last part of the report or the plan. The lines' wording and order,
+  and that there are no more of them, are only tested.
+
 **Checked on every answer from the model**
 - Its duration shares lie between zero and one, and never rise. There's one for each duration that
   was asked about, and its rate of fades isn't negative.
@@ -173,7 +180,8 @@ breaks the model in each of these ways to show that. An answer that's wrong but 
 - That the model answers the same way on a second run.
 - The formula for the fallback's loss, a power law. Its coefficients are compared with the curves that
   they're rounded from, but neither has been checked against the ITU's text (see NOTES.md).
-- Reading the command line and the files, that valid ones get a report, and what a refusal says.
+- Reading the command line and the files, that valid ones get a report, and what a refusal says. That
+  includes refusing a repeated option or a calendar year, and naming the region at fault.
 - The rest of the report or the plan: that the table, the advice, the verdict's figures and the lines
   after them show the numbers and the upgrades that were worked out.
 - That without `--plan`, valid upgrades leave the report's text as it was.
@@ -183,4 +191,5 @@ routes, the figures and the advice on generated fades at the edge of a margin, a
 plain count on a route of 1000 hops. With an overlap, the total and the advice are compared with the
 plain model on generated routes, which are then rebuilt as advised and run again. Plans are compared
 with trying every plan on small generated routes, which are then edited to match and run again, and
-with an exact count on fifty hops of ten upgrades.
+with an exact count on fifty hops of ten upgrades. The warnings are compared with the figures that are
+shown on generated routes, as they are and as advised. Refusals are tried on generated region names.

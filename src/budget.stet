@@ -53,6 +53,17 @@ pub fn assess(hops: [Site], budget: Seconds, overlap: Overlap = 0) -> Assessment
     is_right(remedy, hops[result.worst].exposure(), others, budget, overlap)
   }
 
+  // A hop is called untested just if it met no rain, and has a warning just if it's at 0.00 s or
+  // either advised margin would leave it there.
+  claim result.warnings.size == hops.size
+  claim every i, hop in hops { (result.warnings[i] == :untested) == hop.rains.is_empty() }
+  claim every i, hop in hops {
+    is_advised_to_zero = i == result.worst
+      and result.verdict is :over(_, remedy)
+      and either_leaves_zero(hop.exposure(), remedy.margins)
+    (result.warnings[i] is not none) == (result.hops[i] == 0 or is_advised_to_zero)
+  }
+
   outages = hops.map(hop => outage.of_hop(hop.exposure().fades, hop.margins))
   worst = outages.find_max_by(seconds => seconds) else panic("there's a hop")
   total = outage.of_route(outages, overlap)
@@ -110,7 +121,16 @@ fn remedy_for(hop: Exposure, others: [Seconds], budget: Seconds, overlap: Overla
 
 // Whether either margin would leave the hop at 0.00 s. It can, even if the allowance is more.
 fn Remedy.leaves_zero(self, hop: Exposure) -> Bool {
+  claim result == either_leaves_zero(hop, @margins)
+
   Band.all.any(band => outage.of_hop(hop.fades, band.set(hop.margins, band.of(@margins))) == 0)
+}
+
+spec fn either_leaves_zero(hop: Exposure, advised: Margins) -> Bool {
+  opaque
+
+  hundredths_with(hop, :eband, advised.eband) == 0
+    or hundredths_with(hop, :fallback, advised.fallback) == 0
 }
 
 // A route of `others`, and one more hop that's down for this long, is within a budget of less than
@@ -196,6 +216,21 @@ pub proof fn advice_holds_on_a_second_run(
 
   prove (second.hops[at] <= remedy.allowance) == (built >= band.of(remedy.margins))
   within_if_it_can_spend(second.hops, at, budget, overlap)
+  less_can_be_spent(0, second.hops[at].units, others, budget, overlap)
+  less_can_be_spent(second.hops[at].units, remedy.allowance.units, others, budget, overlap)
+  less_can_be_spent(remedy.allowance.units + 1, second.hops[at].units, others, budget, overlap)
+}
+
+proof fn less_can_be_spent(
+  less: Int,
+  more: Int,
+  others: [Seconds],
+  budget: Seconds,
+  overlap: Overlap,
+) {
+  claim if less <= more and can_spend(more, others, budget, overlap) {
+    can_spend(less, others, budget, overlap)
+  }
 }
 
 proof fn within_if_it_can_spend(

@@ -53,6 +53,12 @@ pub fn of(samples: Samples) -> Climate {
     result.get(name) is some(rains) and are_depths_of(rains.map(rain => rain.depth), region)
   }
 
+  // A region has no rain at all just if none of its fades lasted ten seconds.
+  claim every name, region in samples.regions {
+    result.get(name) is some(rains)
+      and rains.is_empty() == region.events.all(event => event.duration_s < 10.0)
+  }
+
   claim every name, rains in result {
     samples.regions.get(name) is some(region) and was_answered(name, parts_of(region), rains)
   }

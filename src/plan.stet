@@ -52,6 +52,14 @@ pub fn make(hops: [Hop], sites: [Site], budget: Seconds, max_cost: Money?) -> Pl
       result.total == budget + excess and is_enough(enough, menus_of(hops, sites), budget)
   }
 
+  // A hop is called untested just if it met no rain, and has a warning just if it's planned at
+  // 0.00 s.
+  claim result.warnings.size == sites.size
+  claim every i, site in sites { (result.warnings[i] == :untested) == site.rains.is_empty() }
+  claim every i, choice in result.choices {
+    (result.warnings[i] is not none) == (choice.seconds == 0)
+  }
+
   menus = menus_of(hops, sites)
   found = search.best(menus, budget, max_cost)
   hops_now = menus.map(menu => menu.now)

@@ -12,6 +12,8 @@ pub fn text(route: Route, plan: Plan) -> Text {
     hop_table(route, plan) + "\n" + verdict_lines(plan.verdict, route.budget_s)
   )
 
+  claim result.ends_with(warning.lines(route.hops, plan.warnings))
+
   hop_table(route, plan)
     + "\n"
     + verdict_lines(plan.verdict, route.budget_s)

@@ -12,6 +12,8 @@ pub fn text(route: Route, assessment: Assessment) -> Text {
     hop_table(route, assessment) + "\n" + verdict_line(assessment.verdict, route.budget_s)
   )
 
+  claim result.ends_with(warning.lines(route.hops, assessment.warnings))
+
   hop_table(route, assessment)
     + "\n"
     + verdict_line(assessment.verdict, route.budget_s)

@@ -15,13 +15,19 @@ pub fn of(site: Site, reaches_zero: Bool) -> Warning? {
 
 // `warnings` has an entry for each of `hops`.
 pub fn lines(hops: [Hop], warnings: [Warning?]) -> Text {
+  claim every i, entry in warnings {
+    if entry is some(warning) { result.contains(warning.line(i, hops[i])) }
+  }
+
   var text = ""
   for i, entry in warnings {
-    if entry is some(warning) {
-      name = printf.replace_control_chars(hops[i].name)
-      text.add("Hop {i + 1} ({name}) {warning.words}.\n")
-    }
+    if entry is some(warning) { text.add(warning.line(i, hops[i])) }
   }
 
   text
+}
+
+// `at` is the hop's position in the route.
+fn Warning.line(self, at: Size, hop: Hop) -> Text {
+  "Hop {at + 1} ({printf.replace_control_chars(hop.name)}) {@words}.\n"
 }
