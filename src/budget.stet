@@ -201,7 +201,6 @@ pub proof fn advice_holds_on_a_second_run(
     if i != at { second.hops[i] == first.hops[i] }
   }
 
-  prove second.hops[..at] + second.hops[at + 1..] == others
   prove rebuilt[at].exposure().fades == hop.fades
   prove second.hops[at].units == hundredths_with(hop, band, built)
 

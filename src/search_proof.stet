@@ -251,7 +251,6 @@ proof fn wins_ties(
 
     // The sums differ and the totals don't, so both are a year, which takes no money.
     prove least_total(savings, 0) <= goal
-    costs_arent_negative(plan, menus, i)
   }
 }
 
