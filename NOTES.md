@@ -1,19 +1,13 @@
 # Notes
 
 ## Open questions
-**Should `--overlap` ever take the total below the worst hop's?** The ticket's sum can: hops of 210
-and 30 s, with an overlap of 30, would make 168 s, though the first alone takes the route down for
-210 s. SPEC.md and rule 3 forbid that, so the total stops at the worst hop's, here 210.00 s. The
-verdict and the advice follow, so a route with any hop over the budget is over at every overlap.
-
-**The rain coefficients haven't been checked against the printed table.** They agree with
-the curves of ITU-R P.838-3, but both were entered without the Recommendation to hand, so check the
-table in src/bands.stet against it.
+None.
 
 ## Rules that must always hold
 1. A fade shorter than ten seconds never adds to unavailability, however deep it is.
 2. A hop is unavailable only while both bands are below their thresholds at once.
-3. A route's total is never below that of its worst hop, and never above the sum of its hops.
+3. A route's total is never below that of its worst hop, and never above the sum of its hops. No
+   overlap changes that.
 4. No hop's total is negative, and none is more than the seconds in a year.
 5. More margin never makes a hop look worse.
 6. The margin that I'm told to build does meet the budget, and no smaller one would. If I'm told
@@ -40,6 +34,7 @@ table in src/bands.stet against it.
   The share never weights the seconds: a hop is either up or down.
 - The same rain is taken to fall on the whole hop and on both bands, which overstates the fades of
   long hops. The fallback's fade follows from the ITU-R P.838-3 power laws for vertical polarization.
+  Their coefficients, in src/bands.stet, were entered without the Recommendation to hand.
 - A sample event is one fade, listed once, and taken to hold its depth for all of its duration. It
   isn't one row for each level that the fade crossed.
 - Samples under ten seconds are left out of the fit, since they would widen it.

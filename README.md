@@ -179,7 +179,7 @@ breaks the model in each of these ways to show that. An answer that's wrong but 
   that was measured.
 - That the model answers the same way on a second run.
 - The formula for the fallback's loss, a power law. Its coefficients are compared with the curves that
-  they're rounded from, but neither has been checked against the ITU's text (see NOTES.md).
+  they're rounded from, but neither has been checked against the ITU's text.
 - Reading the command line and the files, that valid ones get a report, and what a refusal says. That
   includes refusing a repeated option or a calendar year, and naming the region at fault.
 - The rest of the report or the plan: that the table, the advice, the verdict's figures and the lines
