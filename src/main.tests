@@ -1,65 +1,32 @@
 // These tests run the real main, and the real Python model, on a simulated machine.
 import printf
 import server/scenarios { CommandResult, run_command, start_command, write_file }
+import ./helpers {
+  ford, refused, route_of, run_on, samples, tower, two_hops, with_tool, with_upgrades,
+}
 import ./margin
 import ./outage
-
-// Each year, region K has 300 s of long fades at 10 dB/km, 60 s at 20 and 15 s at 30.
-const samples = `
-  {"regions": {
-  "K": {"years": 2, "events": [
-    {"depth_db_per_km": 10, "duration_s": 600},
-    {"depth_db_per_km": 20, "duration_s": 120},
-    {"depth_db_per_km": 30, "duration_s": 30},
-    {"depth_db_per_km": 90, "duration_s": 9.9}]},
-  "dry": {"years": 1, "events": []}}}
-  `
-
-// Ridge goes down at 30 dB/km, and Mill, whose fallback has more to carry, at 20.
-const two_hops = `
-  {"budget_s": 100, "hops": [
-  {"name": "Ridge", "length_km": 2, "region": "K",
-    "eband_margin_db": 30, "fallback_margin_db": 12, "fallback_share": 0.1},
-  {"name": "Mill", "length_km": 2.5, "region": "K",
-    "eband_margin_db": 30, "fallback_margin_db": 12, "fallback_share": 0.4, "fallback_ghz": 15}]}
-  `
-
-fn with_tool(scene: fn()) { scenarios.run(main, autostart: false, scene) }
-
-fn run_on(route_json: Str, samples_json: Str = samples, options: Str = "") -> CommandResult {
-  write_file("route", route_json)
-  write_file("samples", samples_json)
-  run_command("{options} route samples".trim())
-}
-
-fn with_budget(seconds: Str) -> Text {
-  two_hops.replace(`"budget_s": 100`, `"budget_s": ` + seconds)
-}
-
-fn refused(message: Str) -> CommandResult {
-  CommandResult { exit_code: 2, stderr: "outage-budget: {message}\n" }
-}
 
 test "a route within its budget" with scenarios {
   with_tool(() => {
     stdout = """
       Hop  Name   Region   km  Down s/year  Of budget
-        1  Ridge  K         2        15.00      15.0%
-        2  Mill   K       2.5        75.00      75.0%
+        1  Tower  K         2        15.00      15.0%
+        2  Ford   K       2.5        75.00      75.0%
            Route                     90.00      90.0%
 
       The route is within its budget of 100.00 s a year, with 10.00 s to spare.
-      Hop 2 (Mill) spends the most.
+      Hop 2 (Ford) spends the most.
 
       """
-    expect run_on(two_hops) == CommandResult { stdout }
+    expect run_on("", two_hops()) == CommandResult { stdout }
   })
 }
 
 test "the budget may be spent exactly, but no more" with scenarios {
   with_tool(() => {
-    expect run_on(with_budget("90")).exit_code == 0
-    over = run_on(with_budget("89.99"))
+    expect run_on("", two_hops("90")).exit_code == 0
+    over = run_on("", two_hops("89.99"))
     expect over.exit_code == 1
     expect over.stdout.contains("100.1%")
     expect over.stdout.contains("over its budget of 89.99 s a year by 0.01 s.")
@@ -70,39 +37,39 @@ test "a route over its budget is told what margin would mend it" with scenarios 
   with_tool(() => {
     stdout = """
       Hop  Name   Region   km  Down s/year  Of budget
-        1  Ridge  K         2        15.00      30.0%
-        2  Mill   K       2.5        75.00     150.0%
+        1  Tower  K         2        15.00      30.0%
+        2  Ford   K       2.5        75.00     150.0%
            Route                     90.00     180.0%
 
       The route is over its budget of 50.00 s a year by 40.00 s.
-      Hop 2 (Mill) spends the most.
+      Hop 2 (Ford) spends the most.
       To bring the route within budget, cut this hop to 35.00 s. Either will do:
         an E-band margin of 50.00 dB (now 30.00 dB)
         a fallback margin of 14.57 dB (now 12.00 dB)
 
       """
-    route_json = with_budget("50")
-    expect run_on(route_json) == CommandResult { exit_code: 1, stdout }
+    route_json = two_hops("50")
+    expect run_on("", route_json) == CommandResult { exit_code: 1, stdout }
 
-    // Mill is the hop whose fallback carries 0.4 of the traffic.
+    // Ford is the hop whose fallback carries 0.4 of the traffic.
     now = `30, "fallback_margin_db": 12, "fallback_share": 0.4`
-    expect run_on(route_json.replace(now, now.replace("30", "50"))).exit_code == 0
-    expect run_on(route_json.replace(now, now.replace("30", "49.99"))).exit_code == 1
-    expect run_on(route_json.replace(now, now.replace("12", "14.57"))).exit_code == 0
-    expect run_on(route_json.replace(now, now.replace("12", "14.56"))).exit_code == 1
+    expect run_on("", route_json.replace(now, now.replace("30", "50"))).exit_code == 0
+    expect run_on("", route_json.replace(now, now.replace("30", "49.99"))).exit_code == 1
+    expect run_on("", route_json.replace(now, now.replace("12", "14.57"))).exit_code == 0
+    expect run_on("", route_json.replace(now, now.replace("12", "14.56"))).exit_code == 1
   })
 }
 
 test "when one hop can't mend the route, it's given an equal share" with scenarios {
   with_tool(() => {
-    expect run_on(with_budget("15")).stdout.contains("within budget, cut this hop to 0.00 s.")
-    expect run_on(with_budget("14.99")).stdout.ends_with("""
-      Hop 2 (Mill) spends the most.
+    expect run_on("", two_hops("15")).stdout.contains("within budget, cut this hop to 0.00 s.")
+    expect run_on("", two_hops("14.99")).stdout.ends_with("""
+      Hop 2 (Ford) spends the most.
       No margin on it is enough, since the other hops alone are over budget.
       Start by cutting it to an equal share of the budget, 7.49 s. Either will do:
         an E-band margin of 75.00 dB (now 30.00 dB)
         a fallback margin of 21.65 dB (now 12.00 dB)
-      Hop 2 (Mill) may still meet rarer rain than the samples hold.
+      Hop 2 (Ford) may still meet rarer rain than the samples hold.
 
       """)
   })
@@ -110,7 +77,7 @@ test "when one hop can't mend the route, it's given an equal share" with scenari
 
 test "a route that's never down meets a budget of zero, and has no worst hop" with scenarios {
   with_tool(() => {
-    ran = run_on(with_budget("0").replace(`"K"`, `"dry"`))
+    ran = run_on("", two_hops("0").replace(`"K"`, `"dry"`))
     expect ran.exit_code == 0
     expect ran.stdout.contains("0.00          -\n")
     expect not ran.stdout.contains("spends the most")
@@ -123,16 +90,16 @@ test "a margin that covers a fade of 7.25 dB/km keeps the hop up" with scenarios
     fade = `{"depth_db_per_km": 7.25, "duration_s": 600}`
     samples_json = `{"regions": {"K": {"years": 1, "events": [` + fade + `]}}}`
     route_json = `
-      {"budget_s": 0, "hops": [{"name": "Ridge", "length_km": 4, "region": "K",
+      {"budget_s": 0, "hops": [{"name": "Field", "length_km": 4, "region": "K",
       "eband_margin_db": 28.99, "fallback_margin_db": 4.18, "fallback_share": 0.1}]}
       `
 
-    expect run_on(route_json.replace("28.99", "29"), samples_json).exit_code == 0
-    expect run_on(route_json.replace("4.18", "4.19"), samples_json).exit_code == 0
-    expect run_on(route_json, samples_json).stdout.ends_with("""
+    expect run_on("", route_json.replace("28.99", "29"), samples_json).exit_code == 0
+    expect run_on("", route_json.replace("4.18", "4.19"), samples_json).exit_code == 0
+    expect run_on("", route_json, samples_json).stdout.ends_with("""
         an E-band margin of 29.00 dB (now 28.99 dB)
         a fallback margin of 4.19 dB (now 4.18 dB)
-      Hop 1 (Ridge) may still meet rarer rain than the samples hold.
+      Hop 1 (Field) may still meet rarer rain than the samples hold.
 
       """)
   })
@@ -140,7 +107,7 @@ test "a margin that covers a fade of 7.25 dB/km keeps the hop up" with scenarios
 
 test "a hop's name can't drive the terminal" with scenarios {
   with_tool(() => {
-    ran = run_on(two_hops.replace("Mill", `\u001b[2J`))
+    ran = run_on("", two_hops().replace("Ford", `\u001b[2J`))
     expect ran.exit_code == 0 and not ran.stdout.has(0x1b)
   })
 }
@@ -164,11 +131,11 @@ table BadSamples | good: Str | bad: Str | message: Str {
 test "a value that's out of range is refused by name" with scenarios {
   with_tool(() => {
     for row in BadRoute.all {
-      expect run_on(two_hops.replace(row.good, row.bad)) == refused("route: {row.message}")
+      expect run_on("", two_hops().replace(row.good, row.bad)) == refused("route: {row.message}")
     }
 
     for row in BadSamples.all {
-      expect run_on(two_hops, samples.replace(row.good, row.bad))
+      expect run_on("", two_hops(), samples.replace(row.good, row.bad))
         == refused("samples: {row.message}")
     }
   })
@@ -193,7 +160,7 @@ test "a refusal of the samples names the region, in full and without control cha
       (long[..], long[..]),
       (`\u001b[2J\n\u009b\u202e`, "\u{fffd}[2J\u{fffd}\u{fffd}\u{fffd}"),
     ] {
-      ran = run_on(two_hops, with_bad_region(written))
+      ran = run_on("", two_hops(), with_bad_region(written))
       expect ran == refused("samples: \"regions.{name}.events[0].duration_s\": must be 0 to a year")
     }
   })
@@ -246,7 +213,7 @@ test "whatever is wrong with a region, the refusal gives its name, the place and
 
   place = "regions.{printf.replace_control_chars(name)}{fault.place}{at_line}"
   with_tool(() => {
-    ran = run_on(two_hops, source)
+    ran = run_on("", two_hops(), source)
     expect ran.exit_code == 2 and ran.stdout.is_empty()
     expect ran.stderr.starts_with("outage-budget: samples: \"{place}\": {fault.reason}")
     expect not ran.stderr.trim_suffix("\n").char_list().any(c => c.is_unsafe_to_print())
@@ -255,13 +222,16 @@ test "whatever is wrong with a region, the refusal gives its name, the place and
 
 test "a refusal of the whole file names no region" with scenarios {
   with_tool(() => {
-    expect run_on(two_hops, `{"regions": [{"K": 1}]}`)
+    expect run_on("", two_hops(), `{"regions": [{"K": 1}]}`)
       == refused(`samples: "regions": must be an object`)
-    expect run_on(two_hops, `{"regions.K": {"L": 1}}`)
+    expect run_on("", two_hops(), `{"regions.K": {"L": 1}}`)
       == refused("samples: line 1: regions.K isn't allowed here. Did you mean regions?")
-    expect run_on(two_hops, `{"regions": {"K": {"years": 1, "events": []}}, "regions": {"L": 1}}`)
-      == refused(`samples: "regions": appears twice`)
-    expect run_on(two_hops, `{"regions": {"K": {"years": 1,}}}`)
+    expect run_on(
+      "",
+      two_hops(),
+      `{"regions": {"K": {"years": 1, "events": []}}, "regions": {"L": 1}}`,
+    ) == refused(`samples: "regions": appears twice`)
+    expect run_on("", two_hops(), `{"regions": {"K": {"years": 1,}}}`)
       == refused("samples: must be JSON, but has a syntax error at byte 30")
   })
 }
@@ -271,18 +241,18 @@ test "a calendar year is refused, and doesn't pass a route that's far over budge
   samples_json = `{"regions": {"K": {"years": 2024, "events": [` + events + "]}}}"
   with_tool(() => {
     for options in ["", "--plan"] {
-      ran = run_on(with_budget("315.36"), samples_json, options)
+      ran = run_on(options, two_hops("315.36"), samples_json)
       expect ran.exit_code == 2 and ran.stdout.is_empty()
       expect ran.stderr.contains(`.years": looks like a calendar year`)
     }
 
-    expect run_on(with_budget("315.36"), samples_json.replace("2024", "1")).exit_code == 1
+    expect run_on("", two_hops("315.36"), samples_json.replace("2024", "1")).exit_code == 1
   })
 }
 
 test "a calendar year is refused even in a region that no hop is in" with scenarios {
   with_tool(() => {
-    ran = run_on(two_hops, samples.replace(`"years": 1`, `"years": 1900`))
+    ran = run_on("", two_hops(), samples.replace(`"years": 1`, `"years": 1900`))
     expect ran.exit_code == 2 and ran.stderr.contains("looks like a calendar year")
   })
 }
@@ -292,7 +262,7 @@ test "other spans are used as they're given, even near a calendar year" with sce
   samples_json = `{"regions": {"K": {"years": 2024, "events": [` + fade + "]}}}"
   with_tool(() => {
     for (years, seconds) in [("1899", "31.60"), ("2024.01", "29.64"), ("2101", "28.56")] {
-      ran = run_on(two_hops, samples_json.replace("2024", years))
+      ran = run_on("", two_hops(), samples_json.replace("2024", years))
       expect ran.exit_code == 0 and ran.stdout.lines()[1].words().get(4) == seconds
     }
   })
@@ -301,19 +271,18 @@ test "other spans are used as they're given, even near a calendar year" with sce
 test "what's missing or misspelled is refused, and never counted as no outage" with scenarios {
   with_tool(() => {
     expect run_command("x y") == refused(`"x": no such file or folder`)
-    expect run_on("") == refused("route: must be JSON, but is empty")
-    expect run_on(`{"budget_s": 1, "hops": []}`)
+    expect run_on("", "") == refused("route: must be JSON, but is empty")
+    expect run_on("", `{"budget_s": 1, "hops": []}`)
       == refused(`route: "hops": must have at least one hop`)
-    expect run_on(two_hops.replace(`"K"`, `"k"`))
-      == refused("samples has no region k, which hop Ridge is in")
-    expect run_on(two_hops.replace("_ghz", "_gzh")).stderr.contains("Did you mean fallback_ghz?")
+    expect run_on("", two_hops().replace(`"K"`, `"k"`))
+      == refused("samples has no region k, which hop Tower is in")
+    expect run_on("", two_hops().replace("_ghz", "_gzh")).stderr
+      .contains("Did you mean fallback_ghz?")
   })
 }
 
-// These go on Mill, which is 2.5 km long.
-fn with_upgrades(upgrades: Str) -> Text {
-  two_hops.replace(`"fallback_ghz": 15`, `"fallback_ghz": 15, "upgrades": [` + upgrades + "]")
-}
+// The upgrades go on Ford, which is 2.5 km long.
+fn two_hops_with(upgrades: Str) -> Text { route_of("100", [tower, with_upgrades(ford, upgrades)]) }
 
 const two_upgrades = `
   {"name": "Dish", "cost": 100000},
@@ -324,7 +293,7 @@ const two_upgrades = `
 test "upgrades change nothing in the usual report" with scenarios {
   with_tool(() => {
     for upgrades in ["", two_upgrades] {
-      expect run_on(with_upgrades(upgrades)) == run_on(two_hops)
+      expect run_on("", two_hops_with(upgrades)) == run_on("", two_hops())
     }
   })
 }
@@ -353,7 +322,7 @@ table BadUpgrade | good: Str                   | bad: Str     | field: Str      
 test "a bad upgrade is refused by its place and field" with scenarios {
   with_tool(() => {
     for row in BadUpgrade.all {
-      expect run_on(with_upgrades(two_upgrades.replace(row.good, row.bad)))
+      expect run_on("", two_hops_with(two_upgrades.replace(row.good, row.bad)))
         == refused("route: \"hops[1].upgrades[1].{row.field}\"{row.message}")
     }
   })
@@ -369,15 +338,15 @@ fn route_with_upgrade_counts(counts: [Size]) -> Text {
       """
   })
 
-  "\{\"budget_s\": 0, \"hops\": [{hops.join(", ")}]}"
+  route_of("0", hops)
 }
 
 test "fifty hops may have ten upgrades each, and no more" with scenarios {
   with_tool(() => {
-    expect run_on(route_with_upgrade_counts(List.filled(50, Size(10)) + [0])).exit_code == 0
-    expect run_on(route_with_upgrade_counts(List.filled(51, Size(1))))
+    expect run_on("", route_with_upgrade_counts(List.filled(50, Size(10)) + [0])).exit_code == 0
+    expect run_on("", route_with_upgrade_counts(List.filled(51, Size(1))))
       == refused(`route: "hops": must have at most 50 hops that list upgrades`)
-    expect run_on(route_with_upgrade_counts([10, 11]))
+    expect run_on("", route_with_upgrade_counts([10, 11]))
       == refused(`route: "hops[1].upgrades": must have at most 10 upgrades`)
   })
 }
@@ -393,7 +362,7 @@ test "a wrong command line doesn't exit as a verdict would" with scenarios {
 
 test "a report that can't be written is an error" with scenarios {
   with_tool(() => {
-    write_file("route", two_hops)
+    write_file("route", two_hops())
     write_file("samples", samples)
     process = start_command("route samples")
     process.close_output()
@@ -492,9 +461,9 @@ test "the report agrees with a plain model" (
 
   // The budget is right at the edge, on one side or the other.
   budget_s = if is_over { max(total - 1, 0) } else { total }
-  route_json = "\{\"budget_s\": {budget_s}, \"hops\": [{hops.map(hop => hop.json()).join(", ")}]}"
+  route_json = route_of("{budget_s}", hops.map(hop => hop.json()))
   with_tool(() => {
-    ran = run_on(route_json, samples_json(counts))
+    ran = run_on("", route_json, samples_json(counts))
     expect ran.exit_code == if total > budget_s { 1 } else { 0 }
     expect ran.stdout.contains("The route is over") == (total > budget_s)
 
@@ -529,10 +498,6 @@ fn plain_allowance(take figures: List<Int>, hop: Size, budget: Int, overlap: Pla
 
 fn shown(hundredths: Int) -> Text { "{hundredths / 100}.{(hundredths % 100).zero_pad(2)}" }
 
-fn route_of(budget: Int, hops: [Text]) -> Text {
-  "\{\"budget_s\": {shown(budget)}, \"hops\": [{hops.join(", ")}]}"
-}
-
 // The hop as a planner would rewrite it, to follow the report's advice for one band.
 fn PlainHop.json_as_advised(self, report: Str, band: margin.Band) -> Text {
   (words, field, now) = match band {
@@ -566,7 +531,7 @@ test "with an overlap, the report is the plain model's, and the advice holds on 
 
   with_tool(() => {
     var listed = hops.map(hop => hop.json())
-    ran = run_on(route_of(budget, listed), samples_json(counts), "--overlap {overlap}")
+    ran = run_on("--overlap {overlap}", route_of(shown(budget), listed), samples_json(counts))
     expect ran.exit_code == if total > budget { 1 } else { 0 }
 
     lines = ran.stdout.lines()
@@ -588,7 +553,7 @@ test "with an overlap, the report is the plain model's, and the advice holds on 
     })
 
     listed[worst] = hops[worst].json_as_advised(ran.stdout, band)
-    rerun = run_on(route_of(budget, listed), samples_json(counts), "--overlap {overlap}")
+    rerun = run_on("--overlap {overlap}", route_of(shown(budget), listed), samples_json(counts))
     expect rerun.exit_code == if allowance is none { 1 } else { 0 }
   })
 }
@@ -674,13 +639,10 @@ test "the plan is the plain model's, and the route that's edited to match gets i
     within.sorted_by(plan => (plan.cost, plan.total(counts), plan.picks))[0]
   }
 
-  start = "\{\"budget_s\": {budget_s}, \"hops\": ["
   listed = hops.map(((hop, upgrades)) => hop.json(upgrades))
   options = if purse is some(most) { "--plan --max-cost {most}" } else { "--plan" }
   with_tool(() => {
-    write_file("route", "{start}{listed.join(", ")}]}")
-    write_file("samples", samples_json(counts))
-    ran = run_command("{options} route samples")
+    ran = run_on(options, route_of("{budget_s}", listed), samples_json(counts))
     expect ran.exit_code == if within.is_empty() { 1 } else { 0 }
 
     lines = ran.stdout.lines()
@@ -700,7 +662,8 @@ test "the plan is the plain model's, and the route that's edited to match gets i
       }
     }
 
-    rerun = run_on("{start}{best.edited.map(hop => hop.json()).join(", ")}]}", samples_json(counts))
+    edited_route = route_of("{budget_s}", best.edited.map(hop => hop.json()))
+    rerun = run_on("", edited_route, samples_json(counts))
     expect rerun.exit_code == ran.exit_code
     expect rerun.stdout.lines()[best.edited.size + 1].words().get(1) == total
   })
@@ -736,7 +699,7 @@ test "a report or a plan ends with the warnings that its hops need, and has no o
   budget = Int(budget_s) * 100
 
   with_tool(() => {
-    ran = run_on(route_of(budget, listed), samples_json(counts), command.options())
+    ran = run_on(command.options(), route_of(shown(budget), listed), samples_json(counts))
     expect ran.exit_code <= 1
 
     var warnings = ""
@@ -745,8 +708,8 @@ test "a report or a plan ends with the warnings that its hops need, and has no o
       var is_ever_zero = shows_zero(ran.stdout, i)
       if ran.exit_code == 1 and ran.stdout.contains("Hop {i + 1} (hop) spends the most.") {
         for band in margin.Band.all {
-          rebuilt = route_of(budget, [hop.json_as_advised(ran.stdout, band)])
-          if shows_zero(run_on(rebuilt, samples_json(counts)).stdout, 0) { is_ever_zero = true }
+          rebuilt = route_of(shown(budget), [hop.json_as_advised(ran.stdout, band)])
+          if shows_zero(run_on("", rebuilt, samples_json(counts)).stdout, 0) { is_ever_zero = true }
         }
       }
 
@@ -768,7 +731,7 @@ test "a report or a plan ends with the warnings that its hops need, and has no o
 // The plain model above has depths that are far apart. These fades are close enough to share a fit,
 // and may be at any millionth of a dB/km.
 type WholeDbPerKm = Int where 1 <= it <= 60
-type FewMillionths = Int where 0 <= it <= 250_000
+type FewFordionths = Int where 0 <= it <= 250_000
 type FadeSeconds = Int where 10 <= it <= 10_000
 type Meters = Int where 100 <= it <= 20_000
 
@@ -782,8 +745,8 @@ fn plain_need(band: margin.Band, millionths: Int, meters: Int) -> Int {
 
 test "a hop is down in just the fades that its margin doesn't cover, however close they are" (
   base: WholeDbPerKm,
-  first: (FewMillionths, FadeSeconds),
-  rest: List<(FewMillionths, FadeSeconds)>,
+  first: (FewFordionths, FadeSeconds),
+  rest: List<(FewFordionths, FadeSeconds)>,
   meters: Meters,
   band: margin.Band,
   is_short: Bool,
@@ -811,7 +774,7 @@ test "a hop is down in just the fades that its margin doesn't cover, however clo
     """
 
   with_tool(() => {
-    ran = run_on(route_json, samples_json)
+    ran = run_on("", route_json, samples_json)
     reported = ran.stdout.lines()[1].words().list()[4].to_float() else panic("it's a number")
     expect measured <= reported <= measured * 1.17
     expect ran.exit_code == if measured > 0.0 { 1 } else { 0 }

@@ -1,37 +1,8 @@
 // These tests run the real main with --plan, and the real Python model, on a simulated machine.
 import server/scenarios { CommandResult, run_command, start_command, write_file }
-import ./main as tool
-
-const samples = `
-  {"regions": {"coast": {"years": 1, "events": [
-    {"depth_db_per_km": 10, "duration_s": 600},
-    {"depth_db_per_km": 15, "duration_s": 300},
-    {"depth_db_per_km": 20, "duration_s": 120},
-    {"depth_db_per_km": 25, "duration_s": 60},
-    {"depth_db_per_km": 30, "duration_s": 30},
-    {"depth_db_per_km": 60, "duration_s": 9}]}}}
-  `
-
-const three_hops = `
-  {"budget_s": 315.36, "hops": [
-  {"name": "Harbor", "length_km": 2, "region": "coast",
-    "eband_margin_db": 32, "fallback_margin_db": 8, "fallback_share": 0.2, "upgrades": [
-    {"name": "Big dish", "cost": 900, "eband_margin_db": 44},
-    {"name": "High power", "cost": 2500, "eband_margin_db": 50}]},
-  {"name": "Ridge", "length_km": 4, "region": "coast",
-    "eband_margin_db": 26, "fallback_margin_db": 22, "fallback_share": 0.5, "upgrades": [
-    {"name": "Less traffic", "cost": 400, "fallback_share": 0.2},
-    {"name": "11 GHz", "cost": 3000, "fallback_ghz": 11, "fallback_margin_db": 34}]},
-  {"name": "Mill", "length_km": 3, "region": "coast",
-    "eband_margin_db": 29, "fallback_margin_db": 21, "fallback_share": 0.2}]}
-  `
-
-fn with_tool(scene: fn()) { scenarios.run(tool.main, autostart: false, scene) }
-
-fn run_on(options: Str, route_json: Str, samples_json: Str = samples) -> CommandResult {
-  write_file("route", route_json)
-  write_file("samples", samples_json)
-  run_command("{options} route samples".trim())
+import ./helpers {
+  harbor, mill, ridge, route_of, run_on, samples, three_hops_with_upgrades, with_tool,
+  with_upgrades,
 }
 
 test "the cheapest plan within budget is chosen" with scenarios {
@@ -47,7 +18,7 @@ test "the cheapest plan within budget is chosen" with scenarios {
     """
 
   with_tool(() => {
-    expect run_on("--plan", three_hops) == CommandResult { stdout }
+    expect run_on("--plan", three_hops_with_upgrades()) == CommandResult { stdout }
   })
 }
 
@@ -65,23 +36,23 @@ test "a plan that --max-cost keeps over budget says what would be enough" with s
     """
 
   with_tool(() => {
-    expect run_on("--plan --max-cost 1299", three_hops) == CommandResult { exit_code: 1, stdout }
+    expect run_on("--plan --max-cost 1299", three_hops_with_upgrades())
+      == CommandResult { exit_code: 1, stdout }
   })
 }
 
 test "when no choice is enough, the least total is bought as cheaply as it can be" with scenarios {
-  route_json = `
-    {"budget_s": 100, "hops": [
-    {"name": "Harbor", "length_km": 2, "region": "coast",
-      "eband_margin_db": 32, "fallback_margin_db": 8, "fallback_share": 0.2, "upgrades": [
+  route_json = route_of("100", [
+    with_upgrades(harbor, `
       {"name": "High power", "cost": 2500, "eband_margin_db": 50},
-      {"name": "Big dish", "cost": 2000, "eband_margin_db": 52}]},
-    {"name": "Ridge", "length_km": 4, "region": "coast",
-      "eband_margin_db": 26, "fallback_margin_db": 22, "fallback_share": 0.2, "upgrades": [
-      {"name": "Big dish", "cost": 900, "eband_margin_db": 38}]},
-    {"name": "Mill", "length_km": 3, "region": "coast",
-      "eband_margin_db": 29, "fallback_margin_db": 21, "fallback_share": 0.2}]}
-    `
+      {"name": "Big dish", "cost": 2000, "eband_margin_db": 52}
+      `),
+    with_upgrades(
+      ridge.replace(`"fallback_share": 0.5`, `"fallback_share": 0.2`),
+      `{"name": "Big dish", "cost": 900, "eband_margin_db": 38}`,
+    ),
+    mill,
+  ])
 
   stdout = """
     Hop  Name    Upgrade   Cost  Now s/year  Planned s/year
@@ -205,14 +176,14 @@ test "without --plan, the report is the usual one" with scenarios {
     """
 
   with_tool(() => {
-    expect run_on("", three_hops) == CommandResult { exit_code: 1, stdout }
+    expect run_on("", three_hops_with_upgrades()) == CommandResult { exit_code: 1, stdout }
   })
 }
 
 test "a new band without its margin is refused, with or without --plan" with scenarios {
   with_tool(() => {
     for options in ["", "--plan"] {
-      ran = run_on(options, three_hops.replace(`, "fallback_margin_db": 34`, ""))
+      ran = run_on(options, three_hops_with_upgrades().replace(`, "fallback_margin_db": 34`, ""))
       expect ran.exit_code == 2 and ran.stdout.is_empty()
       expect ran.stderr.contains(`"hops[1].upgrades[1].fallback_margin_db", in upgrade "11 GHz"`)
     }
@@ -222,14 +193,15 @@ test "a new band without its margin is refused, with or without --plan" with sce
 test "--max-cost is a whole number from 0 up, and needs --plan" with scenarios {
   with_tool(() => {
     for options in ["--max-cost 5", "--plan --max-cost -1", "--plan --max-cost 1.5"] {
-      ran = run_on(options, three_hops)
+      ran = run_on(options, three_hops_with_upgrades())
       expect ran.exit_code == 2 and ran.stdout.is_empty() and ran.stderr.contains("--max-cost")
     }
 
-    expect run_on("--plan --max-cost 0", three_hops).stdout
+    expect run_on("--plan --max-cost 0", three_hops_with_upgrades()).stdout
       .contains("0      450.00          450.00")
     for most in [1300, Int.max_value()] {
-      expect run_on("--plan --max-cost {most}", three_hops) == run_on("--plan", three_hops)
+      expect run_on("--plan --max-cost {most}", three_hops_with_upgrades())
+        == run_on("--plan", three_hops_with_upgrades())
     }
   })
 }
@@ -243,7 +215,7 @@ test "a second --max-cost is refused, so no plan costs more than either" with sc
       "--plan --max-cost 100 --max-cost 100",
       "--max-cost=100 --plan --max-cost 1000",
     ] {
-      expect run_on(options, three_hops) == CommandResult { exit_code: 2, stderr }
+      expect run_on(options, three_hops_with_upgrades()) == CommandResult { exit_code: 2, stderr }
     }
 
     expect run_command("--plan --max-cost 100 route samples --max-cost=1000")
@@ -253,7 +225,7 @@ test "a second --max-cost is refused, so no plan costs more than either" with sc
 
 test "a hop that's at 0.00 s without an upgrade gets a warning too" with scenarios {
   with_tool(() => {
-    ran = run_on("--plan", three_hops.replace(`: 29,`, `: 90,`))
+    ran = run_on("--plan", three_hops_with_upgrades().replace(`: 29,`, `: 90,`))
     expect ran.stdout.contains("0        0.00            0.00\n")
     expect ran.stdout.ends_with(
       "s to spare.\nHop 3 (Mill) may still meet rarer rain than the samples hold.\n"
@@ -262,8 +234,7 @@ test "a hop that's at 0.00 s without an upgrade gets a warning too" with scenari
 }
 
 test "warnings come last and in route order, and names can't drive the terminal" with scenarios {
-  route_json = three_hops
-    .replace("315.36", "0")
+  route_json = three_hops_with_upgrades("0")
     .replace(`: 50}`, `: 60}`)
     .replace("Harbor", `\u001b[2J`)
     .replace("11 GHz", `\u001b[2J`)
@@ -282,7 +253,7 @@ test "warnings come last and in route order, and names can't drive the terminal"
 
 test "a plan that can't be written is an error" with scenarios {
   with_tool(() => {
-    write_file("route", three_hops)
+    write_file("route", three_hops_with_upgrades())
     write_file("samples", samples)
     process = start_command("--plan route samples")
     process.close_output()

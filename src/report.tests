@@ -1,49 +1,9 @@
 // These tests run the real main with --overlap, and the real Python model, on a simulated machine.
-import server/scenarios { CommandResult, run_command, write_file }
-import ./main as tool
-
-const samples = `
-  {"regions": {"coast": {"years": 1, "events": [
-    {"depth_db_per_km": 10, "duration_s": 600},
-    {"depth_db_per_km": 15, "duration_s": 300},
-    {"depth_db_per_km": 20, "duration_s": 120},
-    {"depth_db_per_km": 25, "duration_s": 60},
-    {"depth_db_per_km": 30, "duration_s": 30},
-    {"depth_db_per_km": 60, "duration_s": 9}]}}}
-  `
-
-// In that rain, these are down for 210, 210 and 30 s.
-const harbor = `
-  {"name": "Harbor", "length_km": 2, "region": "coast",
-    "eband_margin_db": 32, "fallback_margin_db": 8, "fallback_share": 0.2}
-  `
-
-const ridge = `
-  {"name": "Ridge", "length_km": 4, "region": "coast",
-    "eband_margin_db": 26, "fallback_margin_db": 22, "fallback_share": 0.5}
-  `
-
-const mill = `
-  {"name": "Mill", "length_km": 3, "region": "coast",
-    "eband_margin_db": 29, "fallback_margin_db": 21, "fallback_share": 0.2}
-  `
-
-fn route_of(budget_s: Str, hops: [Str]) -> Text {
-  "\{\"budget_s\": {budget_s}, \"hops\": [{hops.join(", ")}]}"
-}
-
-fn three_hops(budget_s: Str = "315.36") -> Text { route_of(budget_s, [harbor, ridge, mill]) }
+import server/scenarios { CommandResult, run_command }
+import ./helpers { harbor, mill, refused, ridge, route_of, run_on, samples, three_hops, with_tool }
 
 fn four_hops(budget_s: Str = "315.36") -> Text {
   route_of(budget_s, [harbor, ridge, mill, harbor.replace("Harbor", "Depot")])
-}
-
-fn with_tool(scene: fn()) { scenarios.run(tool.main, autostart: false, scene) }
-
-fn run_on(options: Str, route_json: Str, samples_json: Str = samples) -> CommandResult {
-  write_file("route", route_json)
-  write_file("samples", samples_json)
-  run_command("{options} route samples".trim())
 }
 
 test "the Route row, the verdict and the exit code follow the overlap" with scenarios {
@@ -221,24 +181,23 @@ test "an overlap that takes nothing off gives the usual report" with scenarios {
   })
 }
 
-fn refused(message: Str) -> CommandResult {
-  CommandResult { exit_code: 2, stderr: "outage-budget: {message} (see --help)\n" }
-}
+fn bad_option(message: Str) -> CommandResult { refused("{message} (see --help)") }
 
 test "an overlap must be a whole number from 0 to 90" with scenarios {
   with_tool(() => {
     for percent in ["91", "-1"] {
-      expect run_on("--overlap {percent}", three_hops()) == refused("--overlap: must be 0 to 90")
+      expect run_on("--overlap {percent}", three_hops()) == bad_option("--overlap: must be 0 to 90")
     }
 
     for percent in ["1.5", "30%", "some"] {
       expect run_on("--overlap {percent}", three_hops())
-        == refused("--overlap has to be an integer")
+        == bad_option("--overlap has to be an integer")
     }
 
     expect run_on("--overlap 99999999999999999999", three_hops())
-      == refused("--overlap is out of range")
-    expect run_command("route samples --overlap") == refused("--overlap needs a value after it: N")
+      == bad_option("--overlap is out of range")
+    expect run_command("route samples --overlap")
+      == bad_option("--overlap needs a value after it: N")
   })
 }
 
@@ -250,7 +209,7 @@ test "a second --overlap is refused, whatever the values are" with scenarios {
       "--overlap 10 --overlap 10",
       "--overlap=0 --overlap 30",
     ] {
-      expect run_on(options, three_hops()) == refused("--overlap was given twice")
+      expect run_on(options, three_hops()) == bad_option("--overlap was given twice")
     }
   })
 }
@@ -263,7 +222,7 @@ test "no overlap may be used with --plan" with scenarios {
       "--plan --max-cost 5 --overlap 9",
     ] {
       expect run_on(options, three_hops())
-        == refused("--overlap can't be used with --plan, which is for the worst case")
+        == bad_option("--overlap can't be used with --plan, which is for the worst case")
     }
   })
 }

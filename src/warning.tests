@@ -1,50 +1,23 @@
 // These tests run the real main, and the real Python model, on a simulated machine.
-import server/scenarios { CommandResult, run_command, write_file }
-import ./main as tool
+import server/scenarios { CommandResult }
+import ./helpers { harbor, ridge, route_of, run_on, samples, with_tool, with_upgrades }
 
-// Inland's fades are all too short to count.
-const samples = `
-  {"regions": {
-  "coast": {"years": 1, "events": [
-    {"depth_db_per_km": 10, "duration_s": 600},
-    {"depth_db_per_km": 15, "duration_s": 300},
-    {"depth_db_per_km": 20, "duration_s": 120},
-    {"depth_db_per_km": 25, "duration_s": 60},
-    {"depth_db_per_km": 30, "duration_s": 30},
-    {"depth_db_per_km": 60, "duration_s": 9}]},
-  "inland": {"years": 1, "events": [
-    {"depth_db_per_km": 30, "duration_s": 5},
-    {"depth_db_per_km": 40, "duration_s": 9.99}]}}}
-  `
-
-const harbor = `
-  {"name": "Harbor", "length_km": 2, "region": "inland",
+const quarry = `
+  {"name": "Quarry", "length_km": 2, "region": "inland",
     "eband_margin_db": 30, "fallback_margin_db": 5, "fallback_share": 0.2}
   `
 
 const no_inland_events = `{"regions": {"inland": {"years": 1, "events": []}}}`
 
-fn route_of(budget_s: Str, hops: [Str]) -> Text {
-  "\{\"budget_s\": {budget_s}, \"hops\": [{hops.join(", ")}]}"
-}
-
-fn with_tool(scene: fn()) { scenarios.run(tool.main, autostart: false, scene) }
-
-fn run_on(options: Str, route_json: Str, samples_json: Str = samples) -> CommandResult {
-  write_file("route", route_json)
-  write_file("samples", samples_json)
-  run_command("{options} route samples".trim())
-}
-
 test "a hop in a region with no long fade is said to be untested" with scenarios {
   with_tool(() => {
     for options in ["", "--overlap 10", "--plan"] {
       for samples_json in [samples, no_inland_events] {
-        ran = run_on(options, route_of("315.36", [harbor]), samples_json)
+        ran = run_on(options, route_of("315.36", [quarry]), samples_json)
         expect ran.exit_code == 0
         expect ran.stdout.ends_with("""
           with 315.36 s to spare.
-          Hop 1 (Harbor) wasn't tested: its region has no fade of ten seconds or longer.
+          Hop 1 (Quarry) wasn't tested: its region has no fade of ten seconds or longer.
 
           """)
       }
@@ -55,19 +28,19 @@ test "a hop in a region with no long fade is said to be untested" with scenarios
 test "one fade of exactly ten seconds tests a hop, however shallow it is" with scenarios {
   one_fade = no_inland_events.replace("[]", `[{"depth_db_per_km": 0, "duration_s": 10}]`)
   with_tool(() => {
-    ran = run_on("", route_of("315.36", [harbor]), one_fade)
+    ran = run_on("", route_of("315.36", [quarry]), one_fade)
     expect ran.exit_code == 0 and not ran.stdout.contains("wasn't tested")
   })
 }
 
-const mill = `
-  {"name": "Mill", "length_km": 1, "region": "coast",
+const pier = `
+  {"name": "Pier", "length_km": 1, "region": "coast",
     "eband_margin_db": 45, "fallback_margin_db": 21, "fallback_share": 0.2}
   `
 
-const rarer_rain = "Hop 1 (Harbor) may still meet rarer rain than the samples hold.\n"
+const rarer_rain = "Hop 1 (Quarry) may still meet rarer rain than the samples hold.\n"
 
-fn harbor_on_coast() -> Text { harbor.replace("inland", "coast") }
+fn quarry_on_coast() -> Text { quarry.replace("inland", "coast") }
 
 // The coast has one fade of 200 s at each of these depths.
 fn coast_with(depths: [Str], years: Int = 1) -> Text {
@@ -76,52 +49,45 @@ fn coast_with(depths: [Str], years: Int = 1) -> Text {
 }
 
 test "each hop at 0.00 s in a report gets one warning" with scenarios {
-  ridge = `
-    {"name": "Ridge", "length_km": 4, "region": "coast",
-      "eband_margin_db": 26, "fallback_margin_db": 22, "fallback_share": 0.5}
-    `
-
   stdout = """
     Hop  Name    Region  km  Down s/year  Of budget
-      1  Harbor  inland   2         0.00       0.0%
+      1  Quarry  inland   2         0.00       0.0%
       2  Ridge   coast    4       210.00      66.6%
-      3  Mill    coast    1         0.00       0.0%
+      3  Pier    coast    1         0.00       0.0%
          Route                    210.00      66.6%
 
     The route is within its budget of 315.36 s a year, with 105.36 s to spare.
     Hop 2 (Ridge) spends the most.
-    Hop 1 (Harbor) wasn't tested: its region has no fade of ten seconds or longer.
-    Hop 3 (Mill) may still meet rarer rain than the samples hold.
+    Hop 1 (Quarry) wasn't tested: its region has no fade of ten seconds or longer.
+    Hop 3 (Pier) may still meet rarer rain than the samples hold.
 
     """
 
   with_tool(() => {
-    expect run_on("", route_of("315.36", [harbor, ridge, mill])) == CommandResult { stdout }
+    expect run_on("", route_of("315.36", [quarry, ridge, pier])) == CommandResult { stdout }
   })
 }
 
 test "each hop that's planned at 0.00 s gets one warning, upgraded or not" with scenarios {
-  dish = `0.2, "upgrades": [{"name": "Dish", "cost": 900, "eband_margin_db": 60}]`
-  depot = harbor.replace("Harbor", "Depot").replace("0.2", dish)
-  weak = harbor_on_coast().replace(": 30", ": 32").replace(": 5", ": 8").replace("0.2", dish)
+  dish = `{"name": "Dish", "cost": 900, "eband_margin_db": 60}`
+  hops = [pier, with_upgrades(quarry, dish), with_upgrades(harbor, dish)]
   no_events = samples[..samples.find_last('[') else panic("inland has a list")] + "[]}}}"
   stdout = """
     Hop  Name    Upgrade  Cost  Now s/year  Planned s/year
-      1  Mill    -           0        0.00            0.00
-      2  Depot   -           0        0.00            0.00
+      1  Pier    -           0        0.00            0.00
+      2  Quarry  -           0        0.00            0.00
       3  Harbor  Dish      900      210.00            0.00
          Route             900      210.00            0.00
 
     With this plan the route is within its budget of 100.00 s a year, with 100.00 s to spare.
-    Hop 1 (Mill) may still meet rarer rain than the samples hold.
-    Hop 2 (Depot) wasn't tested: its region has no fade of ten seconds or longer.
+    Hop 1 (Pier) may still meet rarer rain than the samples hold.
+    Hop 2 (Quarry) wasn't tested: its region has no fade of ten seconds or longer.
     Hop 3 (Harbor) may still meet rarer rain than the samples hold.
 
     """
 
   with_tool(() => {
-    expect run_on("--plan", route_of("100", [mill, depot, weak]), no_events)
-      == CommandResult { stdout }
+    expect run_on("--plan", route_of("100", hops), no_events) == CommandResult { stdout }
   })
 }
 
@@ -129,25 +95,25 @@ test "advice that only just clears the deepest sample gets a warning, and so doe
     with scenarios {
   stdout = """
     Hop  Name    Region  km  Down s/year  Of budget
-      1  Harbor  coast    2       200.00          -
-      2  Mill    coast    1         0.00          -
+      1  Quarry  coast    2       200.00          -
+      2  Pier    coast    1         0.00          -
          Route                    200.00          -
 
     The route is over its budget of 0.00 s a year by 200.00 s.
-    Hop 1 (Harbor) spends the most.
+    Hop 1 (Quarry) spends the most.
     To bring the route within budget, cut this hop to 0.00 s. Either will do:
       an E-band margin of 60.00 dB (now 30.00 dB)
       a fallback margin of 15.91 dB (now 5.00 dB)
-    Hop 1 (Harbor) may still meet rarer rain than the samples hold.
-    Hop 2 (Mill) may still meet rarer rain than the samples hold.
+    Hop 1 (Quarry) may still meet rarer rain than the samples hold.
+    Hop 2 (Pier) may still meet rarer rain than the samples hold.
 
     """
 
   with_tool(() => {
-    expect run_on("", route_of("0", [harbor_on_coast(), mill]), coast_with(["30"]))
+    expect run_on("", route_of("0", [quarry_on_coast(), pier]), coast_with(["30"]))
       == CommandResult { exit_code: 1, stdout }
 
-    built = harbor_on_coast().replace(": 30", ": 60")
+    built = quarry_on_coast().replace(": 30", ": 60")
     expect run_on("", route_of("0", [built]), coast_with(["30"])).stdout.ends_with(rarer_rain)
   })
 }
@@ -164,7 +130,7 @@ test "advice gets a warning if either margin leaves 0.00 s, whatever the hop may
     with scenarios {
   with_tool(() => {
     for row in TwoFades.all {
-      ran = run_on("", route_of("200", [harbor_on_coast()]), coast_with([row.first, row.second]))
+      ran = run_on("", route_of("200", [quarry_on_coast()]), coast_with([row.first, row.second]))
       advice = """
         cut this hop to 200.00 s. Either will do:
           an E-band margin of {row.eband} dB (now 30.00 dB)
@@ -179,7 +145,7 @@ test "advice gets a warning if either margin leaves 0.00 s, whatever the hop may
 
 test "advice for an equal share gets a warning too, and only on its own hop" with scenarios {
   with_tool(() => {
-    ran = run_on("", route_of("100", [harbor_on_coast(), harbor_on_coast()]), coast_with(["30"]))
+    ran = run_on("", route_of("100", [quarry_on_coast(), quarry_on_coast()]), coast_with(["30"]))
     expect ran.stdout.contains("an equal share of the budget, 50.00 s")
     expect ran.stdout.ends_with("(now 5.00 dB)\n" + rarer_rain)
   })
@@ -187,7 +153,7 @@ test "advice for an equal share gets a warning too, and only on its own hop" wit
 
 test "a hop that's only rounded to 0.00 s gets a warning, and one at 0.01 s doesn't"
     with scenarios {
-  route_json = route_of("1", [harbor_on_coast()])
+  route_json = route_of("1", [quarry_on_coast()])
   with_tool(() => {
     for options in ["", "--plan"] {
       expect run_on(options, route_json, coast_with(["30"], 40_010)).stdout.ends_with(rarer_rain)
@@ -197,7 +163,7 @@ test "a hop that's only rounded to 0.00 s gets a warning, and one at 0.01 s does
 }
 
 test "a hop's name can't drive the terminal from a warning" with scenarios {
-  hops = [harbor.replace("Harbor", `\u001b[2J`), mill.replace("Mill", `a\nb`)]
+  hops = [quarry.replace("Quarry", `\u001b[2J`), pier.replace("Pier", `a\nb`)]
   with_tool(() => {
     expect run_on("", route_of("0", hops)).stdout.ends_with("""
       Hop 1 (\u{fffd}[2J) wasn't tested: its region has no fade of ten seconds or longer.
