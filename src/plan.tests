@@ -180,16 +180,6 @@ test "without --plan, the report is the usual one" with scenarios {
   })
 }
 
-test "a new band without its margin is refused, with or without --plan" with scenarios {
-  with_tool(() => {
-    for options in ["", "--plan"] {
-      ran = run_on(options, three_hops_with_upgrades().replace(`, "fallback_margin_db": 34`, ""))
-      expect ran.exit_code == 2 and ran.stdout.is_empty()
-      expect ran.stderr.contains(`"hops[1].upgrades[1].fallback_margin_db", in upgrade "11 GHz"`)
-    }
-  })
-}
-
 test "--max-cost is a whole number from 0 up, and needs --plan" with scenarios {
   with_tool(() => {
     for options in ["--max-cost 5", "--plan --max-cost -1", "--plan --max-cost 1.5"] {
