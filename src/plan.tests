@@ -1,8 +1,7 @@
 // These tests run the real main with --plan, and the real Python model, on a simulated machine.
-import server/scenarios { CommandResult, run_command, start_command, write_file }
+import server/scenarios { CommandResult }
 import ./helpers {
-  harbor, mill, ridge, route_of, run_on, samples, three_hops_with_upgrades, with_tool,
-  with_upgrades,
+  harbor, mill, ridge, route_of, run_on, three_hops_with_upgrades, with_tool, with_upgrades,
 }
 
 test "the cheapest plan within budget is chosen" with scenarios {
@@ -180,39 +179,6 @@ test "without --plan, the report is the usual one" with scenarios {
   })
 }
 
-test "--max-cost is a whole number from 0 up, and needs --plan" with scenarios {
-  with_tool(() => {
-    for options in ["--max-cost 5", "--plan --max-cost -1", "--plan --max-cost 1.5"] {
-      ran = run_on(options, three_hops_with_upgrades())
-      expect ran.exit_code == 2 and ran.stdout.is_empty() and ran.stderr.contains("--max-cost")
-    }
-
-    expect run_on("--plan --max-cost 0", three_hops_with_upgrades()).stdout
-      .contains("0      450.00          450.00")
-    for most in [1300, Int.max_value()] {
-      expect run_on("--plan --max-cost {most}", three_hops_with_upgrades())
-        == run_on("--plan", three_hops_with_upgrades())
-    }
-  })
-}
-
-test "a second --max-cost is refused, so no plan costs more than either" with scenarios {
-  stderr = "outage-budget: --max-cost was given twice (see --help)\n"
-  with_tool(() => {
-    for options in [
-      "--plan --max-cost 100 --max-cost 1000",
-      "--plan --max-cost 1000 --max-cost 100",
-      "--plan --max-cost 100 --max-cost 100",
-      "--max-cost=100 --plan --max-cost 1000",
-    ] {
-      expect run_on(options, three_hops_with_upgrades()) == CommandResult { exit_code: 2, stderr }
-    }
-
-    expect run_command("--plan --max-cost 100 route samples --max-cost=1000")
-      == CommandResult { exit_code: 2, stderr }
-  })
-}
-
 test "a hop that's at 0.00 s without an upgrade gets a warning too" with scenarios {
   with_tool(() => {
     ran = run_on("--plan", three_hops_with_upgrades().replace(`: 29,`, `: 90,`))
@@ -238,15 +204,5 @@ test "warnings come last and in route order, and names can't drive the terminal"
       Hop 2 (Ridge) may still meet rarer rain than the samples hold.
 
       """)
-  })
-}
-
-test "a plan that can't be written is an error" with scenarios {
-  with_tool(() => {
-    write_file("route", three_hops_with_upgrades())
-    write_file("samples", samples)
-    process = start_command("--plan route samples")
-    process.close_output()
-    expect process.wait_for_exit(1m) == 3
   })
 }

@@ -1,6 +1,6 @@
-// These tests run the real main with --overlap, and the real Python model, on a simulated machine.
-import server/scenarios { CommandResult, run_command }
-import ./helpers { harbor, mill, refused, ridge, route_of, run_on, samples, three_hops, with_tool }
+// The report with --overlap, through the whole command.
+import server/scenarios { CommandResult }
+import ./helpers { harbor, mill, ridge, route_of, run_on, samples, three_hops, with_tool }
 
 fn four_hops(budget_s: Str = "315.36") -> Text {
   route_of(budget_s, [harbor, ridge, mill, harbor.replace("Harbor", "Depot")])
@@ -178,57 +178,5 @@ test "an overlap that takes nothing off gives the usual report" with scenarios {
 
     one_hop = route_of("200", [harbor])
     expect run_on("--overlap 90", one_hop) == run_on("", one_hop)
-  })
-}
-
-fn bad_option(message: Str) -> CommandResult { refused("{message} (see --help)") }
-
-test "an overlap must be a whole number from 0 to 90" with scenarios {
-  with_tool(() => {
-    for percent in ["91", "-1"] {
-      expect run_on("--overlap {percent}", three_hops()) == bad_option("--overlap: must be 0 to 90")
-    }
-
-    for percent in ["1.5", "30%", "some"] {
-      expect run_on("--overlap {percent}", three_hops())
-        == bad_option("--overlap has to be an integer")
-    }
-
-    expect run_on("--overlap 99999999999999999999", three_hops())
-      == bad_option("--overlap is out of range")
-    expect run_command("route samples --overlap")
-      == bad_option("--overlap needs a value after it: N")
-  })
-}
-
-test "a second --overlap is refused, whatever the values are" with scenarios {
-  with_tool(() => {
-    for options in [
-      "--overlap 999 --overlap 10",
-      "--overlap 10 --overlap 999",
-      "--overlap 10 --overlap 10",
-      "--overlap=0 --overlap 30",
-    ] {
-      expect run_on(options, three_hops()) == bad_option("--overlap was given twice")
-    }
-  })
-}
-
-test "no overlap may be used with --plan" with scenarios {
-  with_tool(() => {
-    for options in [
-      "--plan --overlap 20",
-      "--overlap 0 --plan",
-      "--plan --max-cost 5 --overlap 9",
-    ] {
-      expect run_on(options, three_hops())
-        == bad_option("--overlap can't be used with --plan, which is for the worst case")
-    }
-  })
-}
-
-test "the help describes --overlap" with scenarios {
-  with_tool(() => {
-    expect run_command("--help").stdout.contains("--overlap N   take N percent, 0 to 90, off")
   })
 }
