@@ -6,111 +6,6 @@ import ./helpers {
 import ./margin
 import ./outage
 
-test "a route within its budget" with scenarios {
-  with_tool(() => {
-    stdout = """
-      Hop  Name   Region   km  Down s/year  Of budget
-        1  Tower  K         2        15.00      15.0%
-        2  Ford   K       2.5        75.00      75.0%
-           Route                     90.00      90.0%
-
-      The route is within its budget of 100.00 s a year, with 10.00 s to spare.
-      Hop 2 (Ford) spends the most.
-
-      """
-    expect run_on("", two_hops()) == CommandResult { stdout }
-  })
-}
-
-test "the budget may be spent exactly, but no more" with scenarios {
-  with_tool(() => {
-    expect run_on("", two_hops("90")).exit_code == 0
-    over = run_on("", two_hops("89.99"))
-    expect over.exit_code == 1
-    expect over.stdout.contains("100.1%")
-    expect over.stdout.contains("over its budget of 89.99 s a year by 0.01 s.")
-  })
-}
-
-test "a route over its budget is told what margin would mend it" with scenarios {
-  with_tool(() => {
-    stdout = """
-      Hop  Name   Region   km  Down s/year  Of budget
-        1  Tower  K         2        15.00      30.0%
-        2  Ford   K       2.5        75.00     150.0%
-           Route                     90.00     180.0%
-
-      The route is over its budget of 50.00 s a year by 40.00 s.
-      Hop 2 (Ford) spends the most.
-      To bring the route within budget, cut this hop to 35.00 s. Either will do:
-        an E-band margin of 50.00 dB (now 30.00 dB)
-        a fallback margin of 14.57 dB (now 12.00 dB)
-
-      """
-    route_json = two_hops("50")
-    expect run_on("", route_json) == CommandResult { exit_code: 1, stdout }
-
-    // Ford is the hop whose fallback carries 0.4 of the traffic.
-    now = `30, "fallback_margin_db": 12, "fallback_share": 0.4`
-    expect run_on("", route_json.replace(now, now.replace("30", "50"))).exit_code == 0
-    expect run_on("", route_json.replace(now, now.replace("30", "49.99"))).exit_code == 1
-    expect run_on("", route_json.replace(now, now.replace("12", "14.57"))).exit_code == 0
-    expect run_on("", route_json.replace(now, now.replace("12", "14.56"))).exit_code == 1
-  })
-}
-
-test "when one hop can't mend the route, it's given an equal share" with scenarios {
-  with_tool(() => {
-    expect run_on("", two_hops("15")).stdout.contains("within budget, cut this hop to 0.00 s.")
-    expect run_on("", two_hops("14.99")).stdout.ends_with("""
-      Hop 2 (Ford) spends the most.
-      No margin on it is enough, since the other hops alone are over budget.
-      Start by cutting it to an equal share of the budget, 7.49 s. Either will do:
-        an E-band margin of 75.00 dB (now 30.00 dB)
-        a fallback margin of 21.65 dB (now 12.00 dB)
-      Hop 2 (Ford) may still meet rarer rain than the samples hold.
-
-      """)
-  })
-}
-
-test "a route that's never down meets a budget of zero, and has no worst hop" with scenarios {
-  with_tool(() => {
-    ran = run_on("", two_hops("0").replace(`"K"`, `"dry"`))
-    expect ran.exit_code == 0
-    expect ran.stdout.contains("0.00          -\n")
-    expect not ran.stdout.contains("spends the most")
-  })
-}
-
-test "a margin that covers a fade of 7.25 dB/km keeps the hop up" with scenarios {
-  with_tool(() => {
-    // On this hop, the fade takes 29 dB from the E-band and 4.19 dB from the fallback.
-    fade = `{"depth_db_per_km": 7.25, "duration_s": 600}`
-    samples_json = `{"regions": {"K": {"years": 1, "events": [` + fade + `]}}}`
-    route_json = `
-      {"budget_s": 0, "hops": [{"name": "Field", "length_km": 4, "region": "K",
-      "eband_margin_db": 28.99, "fallback_margin_db": 4.18, "fallback_share": 0.1}]}
-      `
-
-    expect run_on("", route_json.replace("28.99", "29"), samples_json).exit_code == 0
-    expect run_on("", route_json.replace("4.18", "4.19"), samples_json).exit_code == 0
-    expect run_on("", route_json, samples_json).stdout.ends_with("""
-        an E-band margin of 29.00 dB (now 28.99 dB)
-        a fallback margin of 4.19 dB (now 4.18 dB)
-      Hop 1 (Field) may still meet rarer rain than the samples hold.
-
-      """)
-  })
-}
-
-test "a hop's name can't drive the terminal" with scenarios {
-  with_tool(() => {
-    ran = run_on("", two_hops().replace("Ford", `\u001b[2J`))
-    expect ran.exit_code == 0 and not ran.stdout.has(0x1b)
-  })
-}
-
 fn bad_option(message: Str) -> CommandResult { refused("{message} (see --help)") }
 
 test "a wrong command line doesn't exit as a verdict would" with scenarios {

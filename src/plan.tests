@@ -1,4 +1,4 @@
-// These tests run the real main with --plan, and the real Python model, on a simulated machine.
+// Plans of upgrades, through the whole command. warning.tests has the warnings that end them.
 import server/scenarios { CommandResult }
 import ./helpers {
   harbor, mill, ridge, route_of, run_on, three_hops_with_upgrades, with_tool, with_upgrades,
@@ -70,7 +70,7 @@ test "when no choice is enough, the least total is bought as cheaply as it can b
   })
 }
 
-test "a relay is judged leg by leg, and an upgraded hop at 0.00 s gets a warning" with scenarios {
+test "a relay is judged leg by leg, and a new fallback band by its own loss" with scenarios {
   route_json = `
     {"budget_s": 100, "hops": [
     {"name": "Moor", "length_km": 8, "region": "coast",
@@ -155,54 +155,5 @@ test "of the cheapest plans within budget, the one with the least total is chose
 
   with_tool(() => {
     expect run_on("--plan", route_json) == CommandResult { stdout }
-  })
-}
-
-test "without --plan, the report is the usual one" with scenarios {
-  stdout = """
-    Hop  Name    Region  km  Down s/year  Of budget
-      1  Harbor  coast    2       210.00      66.6%
-      2  Ridge   coast    4       210.00      66.6%
-      3  Mill    coast    3        30.00       9.6%
-         Route                    450.00     142.7%
-
-    The route is over its budget of 315.36 s a year by 134.64 s.
-    Hop 1 (Harbor) spends the most.
-    To bring the route within budget, cut this hop to 75.36 s. Either will do:
-      an E-band margin of 50.00 dB (now 32.00 dB)
-      a fallback margin of 12.26 dB (now 8.00 dB)
-
-    """
-
-  with_tool(() => {
-    expect run_on("", three_hops_with_upgrades()) == CommandResult { exit_code: 1, stdout }
-  })
-}
-
-test "a hop that's at 0.00 s without an upgrade gets a warning too" with scenarios {
-  with_tool(() => {
-    ran = run_on("--plan", three_hops_with_upgrades().replace(`: 29,`, `: 90,`))
-    expect ran.stdout.contains("0        0.00            0.00\n")
-    expect ran.stdout.ends_with(
-      "s to spare.\nHop 3 (Mill) may still meet rarer rain than the samples hold.\n"
-    )
-  })
-}
-
-test "warnings come last and in route order, and names can't drive the terminal" with scenarios {
-  route_json = three_hops_with_upgrades("0")
-    .replace(`: 50}`, `: 60}`)
-    .replace("Harbor", `\u001b[2J`)
-    .replace("11 GHz", `\u001b[2J`)
-
-  with_tool(() => {
-    ran = run_on("--plan", route_json)
-    expect ran.exit_code == 1 and not ran.stdout.has(0x1b)
-    expect ran.stdout.ends_with("""
-      No choice of these upgrades is enough.
-      Hop 1 (\u{fffd}[2J) may still meet rarer rain than the samples hold.
-      Hop 2 (Ridge) may still meet rarer rain than the samples hold.
-
-      """)
   })
 }

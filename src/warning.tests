@@ -1,6 +1,8 @@
-// These tests run the real main, and the real Python model, on a simulated machine.
+// The warnings that end a report or a plan, through the whole command.
 import server/scenarios { CommandResult }
-import ./helpers { harbor, ridge, route_of, run_on, samples, with_tool, with_upgrades }
+import ./helpers {
+  harbor, ridge, route_of, run_on, samples, three_hops_with_upgrades, with_tool, with_upgrades,
+}
 
 const quarry = `
   {"name": "Quarry", "length_km": 2, "region": "inland",
@@ -88,6 +90,35 @@ test "each hop that's planned at 0.00 s gets one warning, upgraded or not" with 
 
   with_tool(() => {
     expect run_on("--plan", route_of("100", hops), no_events) == CommandResult { stdout }
+  })
+}
+
+test "in a plan, a hop that's already at 0.00 s gets a warning" with scenarios {
+  with_tool(() => {
+    ran = run_on("--plan", three_hops_with_upgrades().replace(`: 29,`, `: 90,`))
+    expect ran.stdout.contains("0        0.00            0.00\n")
+    expect ran.stdout.ends_with(
+      "s to spare.\nHop 3 (Mill) may still meet rarer rain than the samples hold.\n"
+    )
+  })
+}
+
+test "a plan's warnings come last and in route order, and its names can't drive the terminal"
+    with scenarios {
+  route_json = three_hops_with_upgrades("0")
+    .replace(`: 50}`, `: 60}`)
+    .replace("Harbor", `\u001b[2J`)
+    .replace("11 GHz", `\u001b[2J`)
+
+  with_tool(() => {
+    ran = run_on("--plan", route_json)
+    expect ran.exit_code == 1 and not ran.stdout.has(0x1b)
+    expect ran.stdout.ends_with("""
+      No choice of these upgrades is enough.
+      Hop 1 (\u{fffd}[2J) may still meet rarer rain than the samples hold.
+      Hop 2 (Ridge) may still meet rarer rain than the samples hold.
+
+      """)
   })
 }
 
