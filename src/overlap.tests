@@ -1,6 +1,11 @@
 // The report with --overlap, through the whole command.
 import server/scenarios { CommandResult }
 import ./helpers { harbor, mill, ridge, route_of, run_on, samples, three_hops, with_tool }
+import ./margin
+import ./plain_model {
+  FadeCounts, PlainHop, PlainOverlap, WholePercent, plain_allowance, plain_samples, plain_total,
+  shown,
+}
 
 fn four_hops(budget_s: Str = "315.36") -> Text {
   route_of(budget_s, [harbor, ridge, mill, harbor.replace("Harbor", "Depot")])
@@ -178,5 +183,54 @@ test "an overlap that takes nothing off gives the usual report" with scenarios {
 
     one_hop = route_of("200", [harbor])
     expect run_on("--overlap 90", one_hop) == run_on("", one_hop)
+  })
+}
+
+test "with an overlap, the report is the plain model's, and the advice holds on a second run" (
+  first: PlainHop,
+  rest: List<PlainHop>,
+  counts: FadeCounts,
+  overlap: PlainOverlap,
+  kept: WholePercent,
+  is_short: Bool,
+  band: margin.Band,
+) with scenarios {
+  hops = [first] + rest
+  figures = hops.map(hop => hop.seconds_down(counts) * 100)
+  total = plain_total(figures, overlap)
+  worst = figures.find(figures.max() else 0) else panic("there's a hop")
+
+  // The budget is right at the edge of the total with none, some or all of the worst hop's time.
+  var cut = copy figures
+  cut[worst] = figures[worst] * each(0, kept, 100) / 100
+  edge = plain_total(cut, overlap)
+  budget = if is_short { max(edge - 1, 0) } else { edge }
+
+  with_tool(() => {
+    var listed = hops.map(hop => hop.json())
+    ran = run_on("--overlap {overlap}", route_of(shown(budget), listed), plain_samples(counts))
+    expect ran.exit_code == if total > budget { 1 } else { 0 }
+
+    lines = ran.stdout.lines()
+    for i, figure in figures { expect lines[i + 1].words().get(4) == shown(figure) }
+    expect lines[hops.size + 1].words().get(1) == shown(total)
+    expect ran.stdout.contains("Hop {worst + 1} (hop) spends the most.") == (total > 0)
+    if total < figures.sum() {
+      expect lines[hops.size + 4]
+        == "Without the overlap, the total would be {shown(figures.sum())} s."
+    } else {
+      expect not ran.stdout.contains("overlap")
+    }
+
+    if total <= budget { return }
+    allowance = plain_allowance(figures, worst, budget, overlap)
+    expect ran.stdout.contains(match allowance {
+      some(most) => "To bring the route within budget, cut this hop to {shown(most)} s."
+      none => "an equal share of the budget, {shown(budget / hops.size)} s."
+    })
+
+    listed[worst] = hops[worst].json_as_advised(ran.stdout, band)
+    rerun = run_on("--overlap {overlap}", route_of(shown(budget), listed), plain_samples(counts))
+    expect rerun.exit_code == if allowance is none { 1 } else { 0 }
   })
 }

@@ -3,6 +3,7 @@ import server/scenarios { CommandResult }
 import ./helpers {
   harbor, mill, ridge, route_of, run_on, three_hops_with_upgrades, with_tool, with_upgrades,
 }
+import ./plain_model { FadeCounts, PlainHop, PlainUpgrade, all_plans, plain_samples }
 
 test "the cheapest plan within budget is chosen" with scenarios {
   stdout = """
@@ -155,5 +156,59 @@ test "of the cheapest plans within budget, the one with the least total is chose
 
   with_tool(() => {
     expect run_on("--plan", route_json) == CommandResult { stdout }
+  })
+}
+
+type Purse = Int where 0 <= it <= 10
+
+test "the plan is the plain model's, and the route that's edited to match gets its total" (
+  drawn: [(PlainHop, [PlainUpgrade?; 3]); 3],
+  counts: FadeCounts,
+  aimed_at: u8,
+  is_short: Bool,
+  purse: Purse?,
+) with scenarios {
+  hops = drawn.map(((hop, slots)) => (hop, slots.filter_map(slot => slot)))
+  plans = all_plans(hops)
+
+  // The budget is right at the edge of one plan's total, on one side or the other.
+  edge = plans[Int(aimed_at) % plans.size].total(counts)
+  budget_s = if is_short { max(edge - 1, 0) } else { edge }
+
+  allowed = plans.filter(plan => purse is not some(most) or plan.cost <= most)
+  within = allowed.filter(plan => plan.total(counts) <= budget_s)
+  best = if within.is_empty() {
+    allowed.sorted_by(plan => (plan.total(counts), plan.cost, plan.picks))[0]
+  } else {
+    within.sorted_by(plan => (plan.cost, plan.total(counts), plan.picks))[0]
+  }
+
+  listed = hops.map(((hop, upgrades)) => hop.json(upgrades))
+  options = if purse is some(most) { "--plan --max-cost {most}" } else { "--plan" }
+  with_tool(() => {
+    ran = run_on(options, route_of("{budget_s}", listed), plain_samples(counts))
+    expect ran.exit_code == if within.is_empty() { 1 } else { 0 }
+
+    lines = ran.stdout.lines()
+    for i, pick in best.picks {
+      expect lines[i + 1].words().get(2) == if pick == 0 { "-" } else { "u{pick}" }
+    }
+
+    total = "{best.total(counts)}.00"
+    expect lines[4].words().list().join(" ")
+      == "Route {best.cost} {plans[0].total(counts)}.00 {total}"
+
+    if within.is_empty() {
+      enough = plans.filter(plan => plan.total(counts) <= budget_s).map(plan => plan.cost).min()
+      expect lines[7] == match enough {
+        some(cost) => "The cheapest plan within budget costs {cost}."
+        none => "No choice of these upgrades is enough."
+      }
+    }
+
+    edited_route = route_of("{budget_s}", best.edited.map(hop => hop.json()))
+    rerun = run_on("", edited_route, plain_samples(counts))
+    expect rerun.exit_code == ran.exit_code
+    expect rerun.stdout.lines()[best.edited.size + 1].words().get(1) == total
   })
 }

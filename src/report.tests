@@ -1,7 +1,10 @@
 // The usual report, through the whole command. overlap.tests has the report with --overlap, and
 // warning.tests the warnings that end it.
 import server/scenarios { CommandResult }
-import ./helpers { run_on, three_hops_with_upgrades, two_hops, with_tool }
+import ./helpers { route_of, run_on, three_hops_with_upgrades, two_hops, with_tool }
+import ./margin
+import ./outage
+import ./plain_model { FadeCounts, PlainHop, plain_need, plain_samples }
 
 test "a route within its budget" with scenarios {
   with_tool(() => {
@@ -126,5 +129,84 @@ test "without --plan, the report is the usual one" with scenarios {
 
   with_tool(() => {
     expect run_on("", three_hops_with_upgrades()) == CommandResult { exit_code: 1, stdout }
+  })
+}
+
+test "the report agrees with a plain model" (
+  first: PlainHop,
+  rest: List<PlainHop>,
+  counts: FadeCounts,
+  is_over: Bool,
+) with scenarios {
+  hops = [first] + rest
+  expected = hops.map(hop => hop.seconds_down(counts))
+  total = expected.sum()
+
+  // The budget is right at the edge, on one side or the other.
+  budget_s = if is_over { max(total - 1, 0) } else { total }
+  route_json = route_of("{budget_s}", hops.map(hop => hop.json()))
+  with_tool(() => {
+    ran = run_on("", route_json, plain_samples(counts))
+    expect ran.exit_code == if total > budget_s { 1 } else { 0 }
+    expect ran.stdout.contains("The route is over") == (total > budget_s)
+
+    lines = ran.stdout.lines()
+    for i, seconds in expected { expect lines[i + 1].words().get(4) == "{seconds}.00" }
+    expect lines[hops.size + 1].words().get(1) == "{total}.00"
+    if total > 0 {
+      worst = expected.find(expected.max() else 0) else panic("there's a hop")
+      expect ran.stdout.contains("Hop {worst + 1} (hop) spends the most.")
+    }
+  })
+}
+
+// The plain model has depths that are far apart. These fades are close enough to share a fit,
+// and may be at any millionth of a dB/km.
+type WholeDbPerKm = Int where 1 <= it <= 60
+type FewFordionths = Int where 0 <= it <= 250_000
+type FadeSeconds = Int where 10 <= it <= 10_000
+type Meters = Int where 100 <= it <= 20_000
+
+test "a hop is down in just the fades that its margin doesn't cover, however close they are" (
+  base: WholeDbPerKm,
+  first: (FewFordionths, FadeSeconds),
+  rest: List<(FewFordionths, FadeSeconds)>,
+  meters: Meters,
+  band: margin.Band,
+  is_short: Bool,
+) with scenarios {
+  fades = ([first] + rest).map(((extra, seconds)) => (base * 1_000_000 + extra, seconds))
+  needs = fades.map(((millionths, _)) => plain_need(band, millionths, meters))
+
+  // One band's margin just covers the first fade, or just doesn't. The other band has none.
+  built = if is_short { needs[0] - 1 } else { needs[0] }
+  var measured = 0.0
+  for i, (_, seconds) in fades {
+    if needs[i] > built { measured += F64(seconds) }
+  }
+
+  events = fades.map(((millionths, seconds)) => {
+    "\{\"depth_db_per_km\": {millionths}e-6, \"duration_s\": {seconds}}"
+  })
+
+  samples_json = "\{\"regions\": \{\"K\": \{\"years\": 1, \"events\": [{events.join(", ")}]}}}"
+  built_db = outage.Db.units(built)
+  (eband_db, fallback_db) = if band is :eband { ("{built_db}", "0") } else { ("0", "{built_db}") }
+  route_json = """
+    \{"budget_s": 0, "hops": [\{"name": "hop", "region": "K", "length_km": {meters}e-3,
+    "fallback_share": 0, "eband_margin_db": {eband_db}, "fallback_margin_db": {fallback_db}}]}
+    """
+
+  with_tool(() => {
+    ran = run_on("", route_json, samples_json)
+    reported = ran.stdout.lines()[1].words().list()[4].to_float() else panic("it's a number")
+    expect measured <= reported <= measured * 1.17
+    expect ran.exit_code == if measured > 0.0 { 1 } else { 0 }
+
+    // With nothing to spend, the advice is to cover the deepest fade, and no more.
+    if measured > 0.0 {
+      deepest = outage.Db.units(needs.max() else panic("there's a fade"))
+      expect ran.stdout.contains("margin of {deepest} dB (now {built_db} dB)")
+    }
   })
 }

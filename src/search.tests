@@ -27,7 +27,7 @@ test "nothing is bought for a route that would still show as a year" {
   expect picks_of(best(menus, 31_536_000, none)) == [0, 0]
 }
 
-// What follows tries every plan, and orders them by the ticket's words. It shares no code with the
+// What follows tries every plan, and orders them as README.md says. It shares no code with the
 // search. There are few costs and times, so that plans often tie.
 type FewCoins = Int where 1 <= it <= 4
 type FewSteps = Int where 0 <= it <= 5

@@ -3,6 +3,10 @@ import server/scenarios { CommandResult }
 import ./helpers {
   harbor, ridge, route_of, run_on, samples, three_hops_with_upgrades, with_tool, with_upgrades,
 }
+import ./margin
+import ./plain_model {
+  FadeCounts, PlainHop, PlainOverlap, PlainRegion, PlainUpgrade, plain_samples, shown,
+}
 
 const quarry = `
   {"name": "Quarry", "length_km": 2, "region": "inland",
@@ -201,5 +205,66 @@ test "a hop's name can't drive the terminal from a warning" with scenarios {
       Hop 2 (a\u{fffd}b) may still meet rarer rain than the samples hold.
 
       """)
+  })
+}
+
+type PlainCommand = report | overlap(PlainOverlap) | plan
+
+fn PlainCommand.options(self) -> Text {
+  match self {
+    :report => ""
+    :overlap(percent) => "--overlap {percent}"
+    :plan => "--plan"
+  }
+}
+
+// In a plan, it's the planned figure that counts.
+fn shows_zero(output: Str, hop: Size) -> Bool {
+  column = if output.contains("Planned s/year") { 5 } else { 4 }
+  output.lines()[hop + 1].words().get(column) == "0.00"
+}
+
+test "a report or a plan ends with the warnings that its hops need, and has no others" (
+  drawn: [(PlainHop, PlainUpgrade?); 3],
+  drawn_counts: FadeCounts,
+  dry: PlainRegion?,
+  budget_s: u8,
+  command: PlainCommand,
+) with scenarios {
+  // A dry region still has its short fades.
+  var counts = drawn_counts
+  if dry is some(region) { counts[Int(region)] = [0; 8] }
+  listed = drawn.map(((hop, slot)) => hop.json([slot].filter_map(upgrade => upgrade)))
+  budget = Int(budget_s) * 100
+
+  with_tool(() => {
+    ran = run_on(command.options(), route_of(shown(budget), listed), plain_samples(counts))
+    expect ran.exit_code <= 1
+
+    var warnings = ""
+    for i, (hop, _) in drawn {
+      // Whether 0.00 s is shown now, or when either margin is built as it's advised.
+      var is_ever_zero = shows_zero(ran.stdout, i)
+      if ran.exit_code == 1 and ran.stdout.contains("Hop {i + 1} (hop) spends the most.") {
+        for band in margin.Band.all {
+          rebuilt = route_of(shown(budget), [hop.json_as_advised(ran.stdout, band)])
+          if shows_zero(run_on("", rebuilt, plain_samples(counts)).stdout, 0) {
+            is_ever_zero = true
+          }
+        }
+      }
+
+      if counts[Int(hop.region)].all(count => count == 0) {
+        warnings.add(
+          "Hop {i + 1} (hop) wasn't tested: its region has no fade of ten seconds or longer.\n"
+        )
+      } else if is_ever_zero {
+        warnings.add("Hop {i + 1} (hop) may still meet rarer rain than the samples hold.\n")
+      }
+    }
+
+    expect ran.stdout.ends_with(warnings)
+    before = ran.stdout.trim_suffix(warnings)
+    expect not before.contains("wasn't tested") and not before.contains("rarer rain")
   })
 }
