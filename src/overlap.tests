@@ -175,6 +175,28 @@ test "a hop that's over budget by itself keeps the route over, until it's mended
   })
 }
 
+test "the worst hop holds the total up wherever it is in the route" with scenarios {
+  stdout = """
+    Hop  Name    Region  km  Down s/year  Of budget
+      1  Mill    coast    3        30.00      15.0%
+      2  Harbor  coast    2       210.00     105.0%
+         Route                    210.00     105.0%
+
+    The route is over its budget of 200.00 s a year by 10.00 s.
+    Without the overlap, the total would be 240.00 s.
+    Hop 2 (Harbor) spends the most.
+    To bring the route within budget, cut this hop to 200.00 s. Either will do:
+      an E-band margin of 40.00 dB (now 32.00 dB)
+      a fallback margin of 8.92 dB (now 8.00 dB)
+
+    """
+
+  with_tool(() => {
+    expect run_on("--overlap 30", route_of("200", [mill, harbor]))
+      == CommandResult { exit_code: 1, stdout }
+  })
+}
+
 test "an overlap that takes nothing off gives the usual report" with scenarios {
   with_tool(() => {
     for route_json in [three_hops("450"), three_hops(), four_hops()] {

@@ -159,6 +159,35 @@ test "of the cheapest plans within budget, the one with the least total is chose
   })
 }
 
+test "nothing is bought if the route would still be down for the whole year" with scenarios {
+  route_json = route_of("100", [
+    with_upgrades(harbor, `{"name": "Dish", "cost": 900, "eband_margin_db": 60}`),
+    harbor.replace("Harbor", "East"),
+    harbor.replace("Harbor", "West"),
+  ])
+
+  long_fade = `
+    {"regions": {"coast": {"years": 1, "events": [
+      {"depth_db_per_km": 30, "duration_s": 20000000}]}}}
+    `
+
+  stdout = """
+    Hop  Name    Upgrade  Cost   Now s/year  Planned s/year
+      1  Harbor  -           0  20000000.00     20000000.00
+      2  East    -           0  20000000.00     20000000.00
+      3  West    -           0  20000000.00     20000000.00
+         Route               0  31536000.00     31536000.00
+
+    With this plan the route is over its budget of 100.00 s a year by 31535900.00 s.
+    No choice of these upgrades is enough.
+
+    """
+
+  with_tool(() => {
+    expect run_on("--plan", route_json, long_fade) == CommandResult { exit_code: 1, stdout }
+  })
+}
+
 type Purse = Int where 0 <= it <= 10
 
 test "the plan is the plain model's, and the route that's edited to match gets its total" (

@@ -2,8 +2,8 @@
 // refusals of a command line.
 import server/scenarios { run_command }
 import ./helpers {
-  ford, refused, route_of, run_on, samples, three_hops_with_upgrades, tower, two_hops, with_tool,
-  with_upgrades,
+  ford, harbor, refused, ridge, route_of, run_on, samples, three_hops_with_upgrades, tower,
+  two_hops, with_tool, with_upgrades,
 }
 
 // Each row spoils one value of a good file.
@@ -57,6 +57,32 @@ test "a refusal of the samples names the region, in full and without control cha
       ran = run_on("", two_hops(), with_bad_region(written))
       expect ran == refused("samples: \"regions.{name}.events[0].duration_s\": must be 0 to a year")
     }
+  })
+}
+
+test "a region is named in a file that's spread over many lines" with scenarios {
+  samples_json = `
+    {
+     "regions": {
+      "coast": {
+       "years": 1,
+       "events": [{"depth_db_per_km": 10, "duration_s": 600}]
+      },
+      "Z\u00fcrich": {
+       "years": 1,
+       "events": [
+        {"depth_db_per_km": 12, "duration_s": 60},
+        {"depth_db_per_km": 1001, "duration_s": 60}
+       ]
+      },
+      "hills": {"years": 1, "events": []}
+     }
+    }
+    `
+
+  with_tool(() => {
+    expect run_on("", route_of("315.36", [harbor]), samples_json)
+      == refused(`samples: "regions.Zürich.events[1].depth_db_per_km, line 11": must be 0 to 1000`)
   })
 }
 
@@ -175,6 +201,13 @@ test "what's missing or misspelled is refused, and never counted as no outage" w
   })
 }
 
+test "a region's name must match exactly, on every hop" with scenarios {
+  with_tool(() => {
+    expect run_on("", route_of("315.36", [harbor, ridge.replace("coast", "Coast")]))
+      == refused("samples has no region Coast, which hop Ridge is in")
+  })
+}
+
 // The upgrades go on Ford, which is 2.5 km long.
 fn two_hops_with(upgrades: Str) -> Text { route_of("100", [tower, with_upgrades(ford, upgrades)]) }
 
@@ -219,6 +252,29 @@ test "a bad upgrade is refused by its place and field" with scenarios {
       expect run_on("", two_hops_with(two_upgrades.replace(row.good, row.bad)))
         == refused("route: \"hops[1].upgrades[1].{row.field}\"{row.message}")
     }
+  })
+}
+
+test "an upgrade's unknown field is named with --plan too" with scenarios {
+  hop = with_upgrades(harbor, `
+    {"name": "Dish", "cost": 900, "eband_margin_db": 44},
+    {"name": "Mast", "cost": 500, "height_m": 30}
+    `)
+
+  with_tool(() => {
+    expect run_on("--plan", route_of("315.36", [hop])) == refused(
+      `route: "hops[0].upgrades[1].height_m": line 4: the name at column 31 isn't allowed here`
+    )
+  })
+}
+
+test "an unknown field that's spelled like an upgrade's place is named, in either file"
+    with scenarios {
+  stray = `{"hops[0].upgrades[0]": 1}`
+  message = `"hops[0].upgrades[0]": line 1: the name at column 2 isn't allowed here`
+  with_tool(() => {
+    expect run_on("", stray) == refused("route: {message}. Did you mean hops?")
+    expect run_on("", two_hops(), stray) == refused("samples: {message}")
   })
 }
 

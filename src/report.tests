@@ -104,6 +104,114 @@ test "a margin that covers a fade of 7.25 dB/km keeps the hop up" with scenarios
   })
 }
 
+// A hop of 2 km, whose share of traffic takes nothing from its fallback's margin.
+fn short_hop(name: Str, region: Str, eband_db: Str, fallback_db: Str) -> Text {
+  """
+    \{"name": "{name}", "length_km": 2, "region": "{region}", "fallback_share": 0.2,
+    "eband_margin_db": {eband_db}, "fallback_margin_db": {fallback_db}}
+    """
+}
+
+test "unlike fades are fitted, and a margin may fall between two depths that share a fit"
+    with scenarios {
+  route_json = route_of("1576.8", [
+    short_hop("Spread", "coast", "30", "5"),
+    short_hop("Half", "inland", "30.1", "5"),
+    short_hop("Whole", "inland", "30", "5"),
+  ])
+
+  samples_json = `
+    {"regions": {
+    "coast": {"years": 2.5, "events": [
+      {"depth_db_per_km": 30, "duration_s": 12},
+      {"depth_db_per_km": 30, "duration_s": 45},
+      {"depth_db_per_km": 30, "duration_s": 80},
+      {"depth_db_per_km": 30, "duration_s": 150},
+      {"depth_db_per_km": 30, "duration_s": 900}]},
+    "inland": {"years": 4, "events": [
+      {"depth_db_per_km": 15.08, "duration_s": 400},
+      {"depth_db_per_km": 15.02, "duration_s": 100},
+      {"depth_db_per_km": 15.02, "duration_s": 50},
+      {"depth_db_per_km": 15.08, "duration_s": 250}]}}}
+    `
+
+  stdout = """
+    Hop  Name    Region  km  Down s/year  Of budget
+      1  Spread  coast    2       476.44      30.3%
+      2  Half    inland   2       163.62      10.4%
+      3  Whole   inland   2       201.38      12.8%
+         Route                    841.44      53.4%
+
+    The route is within its budget of 1576.80 s a year, with 735.36 s to spare.
+    Hop 1 (Spread) spends the most.
+
+    """
+
+  with_tool(() => {
+    expect run_on("", route_json, samples_json) == CommandResult { stdout }
+  })
+}
+
+test "exactly ten seconds counts, an exact margin holds, and an exact budget is met"
+    with scenarios {
+  hops = [short_hop("Enough", "coast", "40", "0"), short_hop("Short", "coast", "39.99", "0")]
+  samples_json = `
+    {"regions": {"coast": {"years": 1, "events": [
+      {"depth_db_per_km": 20, "duration_s": 100},
+      {"depth_db_per_km": 25, "duration_s": 10},
+      {"depth_db_per_km": 40, "duration_s": 9.999}]}}}
+    `
+
+  stdout = """
+    Hop  Name    Region  km  Down s/year  Of budget
+      1  Enough  coast    2        10.00       8.4%
+      2  Short   coast    2       110.00      91.7%
+         Route                    120.00     100.0%
+
+    The route is within its budget of 120.00 s a year, with 0.00 s to spare.
+    Hop 2 (Short) spends the most.
+
+    """
+
+  with_tool(() => {
+    expect run_on("", route_of("120", hops), samples_json) == CommandResult { stdout }
+  })
+}
+
+fn hop_on_band(name: Str, ghz: Int, share: Str = "0.2") -> Text {
+  """
+    \{"name": "{name}", "length_km": 3, "region": "coast", "eband_margin_db": 20,
+    "fallback_margin_db": 9, "fallback_share": {share}, "fallback_ghz": {ghz}}
+    """
+}
+
+test "each fallback band has its own loss, and any share above a fifth uses margin" with scenarios {
+  hops = [11, 13, 15, 18, 23].map(ghz => hop_on_band("At {ghz}", ghz))
+    + [hop_on_band("Busy", 11, "0.200001")]
+  stdout = """
+    Hop  Name   Region  km  Down s/year  Of budget
+      1  At 11  coast    3        30.00       9.6%
+      2  At 13  coast    3        90.00      28.6%
+      3  At 15  coast    3       210.00      66.6%
+      4  At 18  coast    3       210.00      66.6%
+      5  At 23  coast    3       510.00     161.8%
+      6  Busy   coast    3        90.00      28.6%
+         Route                  1140.00     361.5%
+
+    The route is over its budget of 315.36 s a year by 824.64 s.
+    Hop 5 (At 23) spends the most.
+    No margin on it is enough, since the other hops alone are over budget.
+    Start by cutting it to an equal share of the budget, 52.56 s. Either will do:
+      an E-band margin of 75.00 dB (now 20.00 dB)
+      a fallback margin of 25.78 dB (now 9.00 dB)
+
+    """
+
+  with_tool(() => {
+    expect run_on("", route_of("315.36", hops)) == CommandResult { exit_code: 1, stdout }
+  })
+}
+
 test "a hop's name can't drive the terminal" with scenarios {
   with_tool(() => {
     ran = run_on("", two_hops().replace("Ford", `\u001b[2J`))
