@@ -2,6 +2,7 @@
 import ./margin { Band, hundredths_with, is_least }
 import ./outage { Margin, Margins, Overlap, hundredths_down, hundredths_left }
 import ./route { Exposure, Site }
+import ./verdict { Verdict, is_verdict_on }
 import ./warning { Warning }
 import ./year { Seconds }
 
@@ -11,11 +12,9 @@ pub data Assessment {
   total_without_overlap: Seconds,
   worst: Size,  // The position of the hop that spends most, or of the first if several tie.
   verdict: Verdict,
+  remedy: Remedy?,           // There's one just if the route is over budget.
   warnings: List<Warning?>,  // One entry for each hop.
 }
-
-// The report and the exit code both follow this, and don't compare the total with the budget again.
-pub type Verdict = within(spare: Seconds) | over(excess: Seconds, remedy: Remedy)
 
 // Either one of `margins` brings the worst hop down to `allowance`, with its other band unchanged.
 pub data Remedy { aim: Aim, allowance: Seconds, margins: Margins }
@@ -42,13 +41,9 @@ pub fn assess(hops: [Site], budget: Seconds, overlap: Overlap = 0) -> Assessment
   // The total is never below the worst hop's, and never above the sum of the hops.
   claim result.hops[result.worst].units <= result.total.units <= result.hops.sum(hop => hop.units)
 
-  claim (result.verdict is :within(_)) == (result.total <= budget)
-  claim match result.verdict {
-    :within(spare) => result.total + spare == budget
-    :over(excess, _) => result.total == budget + excess
-  }
-
-  claim if result.verdict is :over(_, remedy) {
+  claim is_verdict_on(result.verdict, result.total, budget)
+  claim (result.remedy is none) == (result.verdict is :within(_))
+  claim if result.remedy is some(remedy) {
     others = result.hops[..result.worst] + result.hops[result.worst + 1..]
     is_right(remedy, hops[result.worst].exposure(), others, budget, overlap)
   }
@@ -59,7 +54,7 @@ pub fn assess(hops: [Site], budget: Seconds, overlap: Overlap = 0) -> Assessment
   claim every i, hop in hops { (result.warnings[i] == :untested) == hop.rains.is_empty() }
   claim every i, hop in hops {
     is_advised_to_zero = i == result.worst
-      and result.verdict is :over(_, remedy)
+      and result.remedy is some(remedy)
       and either_leaves_zero(hop.exposure(), remedy.margins)
     (result.warnings[i] is not none) == (result.hops[i] == 0 or is_advised_to_zero)
   }
@@ -67,21 +62,22 @@ pub fn assess(hops: [Site], budget: Seconds, overlap: Overlap = 0) -> Assessment
   outages = hops.map(hop => outage.of_hop(hop.exposure().fades, hop.margins))
   worst = outages.find_max_by(seconds => seconds) else panic("there's a hop")
   total = outage.of_route(outages, overlap)
-  verdict: Verdict = if total <= budget {
-    :within(budget - total)
-  } else {
+  verdict = Verdict.on(total, budget)
+  remedy: Remedy? = if verdict is :over(_) {
     others = outages[..worst] + outages[worst + 1..]
-    :over(total - budget, remedy_for(hops[worst].exposure(), others, budget, overlap))
+    remedy_for(hops[worst].exposure(), others, budget, overlap)
+  } else {
+    none
   }
 
   total_without_overlap = outage.of_route(outages)
   warnings = List.filled_by(hops.size, i => {
     is_advised_to_zero =
-      i == worst and verdict is :over(_, remedy) and remedy.leaves_zero(hops[i].exposure())
+      i == worst and remedy is some(advice) and advice.leaves_zero(hops[i].exposure())
     warning.of(hops[i], reaches_zero: outages[i] == 0 or is_advised_to_zero)
   })
 
-  Assessment { hops: outages, total, total_without_overlap, worst, verdict, warnings }
+  Assessment { hops: outages, total, total_without_overlap, worst, verdict, remedy, warnings }
 }
 
 // `others` is the unavailability of each of the other hops.
@@ -179,7 +175,7 @@ pub proof fn advice_holds_on_a_second_run(
   spec first = assess(hops, budget, overlap)
   spec second = assess(rebuilt, budget, overlap)
 
-  require first.verdict is :over(_, advised) and advised == remedy
+  require first.remedy == remedy
   require every i, hop in hops {
     rebuilt[i]
       == if i == first.worst { Site { ..hop, margins: band.set(hop.margins, built) } } else { hop }
@@ -190,7 +186,7 @@ pub proof fn advice_holds_on_a_second_run(
   }
 
   // A route that's told that no margin on the hop is enough stays over, whatever is built.
-  claim if remedy.aim is :equal_share { second.verdict is :over(_, _) }
+  claim if remedy.aim is :equal_share { second.verdict is :over(_) }
 
   at = first.worst
   hop = hops[at].exposure()

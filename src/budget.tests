@@ -23,7 +23,9 @@ test "a route that fills the year is still told the truth about its other hops" 
   hops = List.filled(3, hop_in(rains))
   assessment = assess(hops, 31_535_999)
   expect assessment.total == 31_536_000
-  expect assessment.verdict is :over(_, remedy) and remedy.aim == :equal_share
+  expect assessment.verdict is :over(_)
+    and assessment.remedy is some(remedy)
+    and remedy.aim == :equal_share
   expect assess(hops, 31_536_000).verdict == :within(0)
 }
 
@@ -31,7 +33,7 @@ test "a route that fills the year is still told the truth about its other hops" 
 fn advice_for(figures: [Int], budget: Seconds, overlap: Overlap) -> (Aim, Seconds)? {
   rains = figures.map(seconds => [rain(10, seconds)])
   hops = List.filled_by(rains.size, i => hop_in(rains[i]))
-  :over(_, remedy) = assess(hops, budget, overlap).verdict else return none
+  remedy = try assess(hops, budget, overlap).remedy
   (remedy.aim, remedy.allowance)
 }
 
@@ -84,7 +86,7 @@ test "following the advice meets the budget, after mending each hop at most once
   budget = Seconds.units(Int(seconds) * 100)
   for _ in 0..hops.size {
     assessment = assess(hops, budget, overlap)
-    :over(_, remedy) = assessment.verdict else break
+    remedy = assessment.remedy else break
     edit margins = hops[assessment.worst].margins
     expect remedy.margins.eband > margins.eband and remedy.margins.fallback > margins.fallback
     match band {

@@ -7,6 +7,7 @@ import ./outage { hundredths_down }
 import ./route { Hop, Site, are_sites_of }
 import ./search { Choice, Menu, Money, Offer, cost_of, is_best, is_enough, total_of }
 import ./upgrade { edited, legs_are_edited_hops }
+import ./verdict { Verdict, is_verdict_on }
 import ./warning { Warning }
 import ./year { Seconds }
 
@@ -17,11 +18,9 @@ pub data Plan {
   cost: Int,
   total: Seconds,
   verdict: Verdict,
+  enough: Money?,  // The cost of the cheapest plan within budget, whether or not it's allowed.
   warnings: List<Warning?>,  // One entry for each hop.
 }
-
-// `enough` is the cost of the cheapest plan within budget, if more money would buy one.
-pub type Verdict = within(spare: Seconds) | over(excess: Seconds, enough: Money?)
 
 // `sites` are those of `hops`.
 pub fn make(hops: [Hop], sites: [Site], budget: Seconds, max_cost: Money?) -> Plan {
@@ -45,12 +44,8 @@ pub fn make(hops: [Hop], sites: [Site], budget: Seconds, max_cost: Money?) -> Pl
   // The total is never below the worst hop's.
   claim every choice in result.choices { choice.seconds <= result.total }
 
-  claim (result.verdict is :within(_)) == (result.total <= budget)
-  claim match result.verdict {
-    :within(spare) => result.total + spare == budget
-    :over(excess, enough) =>
-      result.total == budget + excess and is_enough(enough, menus_of(hops, sites), budget)
-  }
+  claim is_verdict_on(result.verdict, result.total, budget)
+  claim is_enough(result.enough, menus_of(hops, sites), budget)
 
   // A hop is called untested just if it met no rain, and has a warning just if it's planned at
   // 0.00 s.
@@ -71,11 +66,8 @@ pub fn make(hops: [Hop], sites: [Site], budget: Seconds, max_cost: Money?) -> Pl
     choices: found.choices,
     cost: found.choices.sum(choice => choice.cost),
     total,
-    verdict: if total <= budget {
-      :within(budget - total)
-    } else {
-      :over(total - budget, found.enough)
-    },
+    verdict: Verdict.on(total, budget),
+    enough: found.enough,
     warnings: List.filled_by(sites.size, i => {
       warning.of(sites[i], reaches_zero: found.choices[i].seconds == 0)
     }),

@@ -1,22 +1,24 @@
 // Words a plan of upgrades for the planner.
 import unicode
-import ./plan { Plan, Verdict }
+import ./plan { Plan }
 import ./route { Route }
-import ./search { Money }
 import ./warning
-import ./year { Seconds }
 
 pub fn text(route: Route, plan: Plan) -> Text {
   // The verdict comes straight after the table.
   claim result.starts_with(
-    hop_table(route, plan) + "\n" + verdict_lines(plan.verdict, route.budget_s)
+    hop_table(route, plan)
+      + "\n"
+      + plan.verdict.line("With this plan the route", route.budget_s)
+      + more_money_line(plan)
   )
 
   claim result.ends_with(warning.lines(route.hops, plan.warnings))
 
   hop_table(route, plan)
     + "\n"
-    + verdict_lines(plan.verdict, route.budget_s)
+    + plan.verdict.line("With this plan the route", route.budget_s)
+    + more_money_line(plan)
     + warning.lines(route.hops, plan.warnings)
 }
 
@@ -40,22 +42,8 @@ fn hop_table(route: Route, plan: Plan) -> Text {
   unicode.format_table(rows, [:right, :left, :left, :right, :right, :right])
 }
 
-fn verdict_lines(verdict: Verdict, budget: Seconds) -> Text {
-  claim match verdict {
-    :within(_) => result.starts_with("With this plan the route is within its budget")
-    :over(_, _) => result.starts_with("With this plan the route is over its budget")
-  }
-
-  match verdict {
-    :within(spare) => "With this plan the route is within its budget of {budget} s a year, "
-      + "with {spare} s to spare.\n"
-    :over(excess, enough) =>
-      "With this plan the route is over its budget of {budget} s a year by {excess} s.\n"
-        + more_money_line(enough)
-  }
-}
-
-fn more_money_line(enough: Money?) -> Text {
-  cost = enough else return "No choice of these upgrades is enough.\n"
+fn more_money_line(plan: Plan) -> Text {
+  if plan.verdict is :within(_) { return "" }
+  cost = plan.enough else return "No choice of these upgrades is enough.\n"
   "The cheapest plan within budget costs {cost}.\n"
 }

@@ -1,7 +1,7 @@
 // Words an assessment for the planner.
 import printf
 import unicode
-import ./budget { Assessment, Remedy, Verdict }
+import ./budget { Assessment, Remedy }
 import ./route { Hop, Route }
 import ./warning
 import ./year { Seconds }
@@ -9,14 +9,14 @@ import ./year { Seconds }
 pub fn text(route: Route, assessment: Assessment) -> Text {
   // The verdict comes straight after the table.
   claim result.starts_with(
-    hop_table(route, assessment) + "\n" + verdict_line(assessment.verdict, route.budget_s)
+    hop_table(route, assessment) + "\n" + assessment.verdict.line("The route", route.budget_s)
   )
 
   claim result.ends_with(warning.lines(route.hops, assessment.warnings))
 
   hop_table(route, assessment)
     + "\n"
-    + verdict_line(assessment.verdict, route.budget_s)
+    + assessment.verdict.line("The route", route.budget_s)
     + overlap_line(assessment)
     + worst_hop_lines(route, assessment)
     + warning.lines(route.hops, assessment.warnings)
@@ -51,19 +51,6 @@ fn percent_of(budget: Seconds, spent: Seconds) -> Percent? {
   Percent.from_ratio(spent.units * 100, budget.units, :up)
 }
 
-fn verdict_line(verdict: Verdict, budget: Seconds) -> Text {
-  claim match verdict {
-    :within(_) => result.starts_with("The route is within its budget")
-    :over(_, _) => result.starts_with("The route is over its budget")
-  }
-
-  match verdict {
-    :within(spare) =>
-      "The route is within its budget of {budget} s a year, with {spare} s to spare.\n"
-    :over(excess, _) => "The route is over its budget of {budget} s a year by {excess} s.\n"
-  }
-}
-
 fn overlap_line(assessment: Assessment) -> Text {
   if assessment.total == assessment.total_without_overlap { return "" }
   "Without the overlap, the total would be {assessment.total_without_overlap} s.\n"
@@ -77,7 +64,7 @@ fn worst_hop_lines(route: Route, assessment: Assessment) -> Text {
     lines.add("Hop {assessment.worst + 1} ({name}) spends the most.\n")
   }
 
-  if assessment.verdict is :over(_, remedy) { lines.add(advice(worst, remedy)) }
+  if assessment.remedy is some(remedy) { lines.add(advice(worst, remedy)) }
   lines
 }
 
