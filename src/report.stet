@@ -1,5 +1,4 @@
 // Words an assessment for the planner.
-import printf
 import unicode
 import ./budget { Assessment, Remedy }
 import ./route { Hop, Route }
@@ -60,8 +59,7 @@ fn worst_hop_lines(route: Route, assessment: Assessment) -> Text {
   var lines = ""
   worst = route.hops[assessment.worst]
   if assessment.total > 0 {
-    name = printf.replace_control_chars(worst.name)
-    lines.add("Hop {assessment.worst + 1} ({name}) spends the most.\n")
+    lines.add("{worst.label(assessment.worst)} spends the most.\n")
   }
 
   if assessment.remedy is some(remedy) { lines.add(advice(worst, remedy)) }

@@ -1,5 +1,6 @@
 // The route that a planner describes, and the fades that its hops meet.
 import json { Json }
+import printf
 import ./bands { FallbackGhz, Length, Link, Share, is_fade_in }
 import ./climate { Climate, Rain }
 import ./outage { Fade, Margin, Margins }
@@ -24,6 +25,9 @@ pub data Hop is Json {
   fallback_ghz: FallbackGhz = 18,
   upgrades: Upgrades = [],
 }
+
+// What a sentence calls the hop at this position in its route. Its name can't drive the terminal.
+pub fn Hop.label(self, at: Size) -> Text { "Hop {at + 1} ({printf.replace_control_chars(@name)})" }
 
 // All that a hop's unavailability depends on. The hops in a region borrow the same rain.
 pub data Site { rains: [Rain], link: Link, margins: Margins }

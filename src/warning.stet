@@ -1,5 +1,4 @@
 // The model knows no rain but the samples', so 0.00 s isn't a promise. These warnings say so.
-import printf
 import ./route { Hop, Site }
 
 pub table Warning | words: Str {
@@ -28,6 +27,4 @@ pub fn lines(hops: [Hop], warnings: [Warning?]) -> Text {
 }
 
 // `at` is the hop's position in the route.
-fn Warning.line(self, at: Size, hop: Hop) -> Text {
-  "Hop {at + 1} ({printf.replace_control_chars(hop.name)}) {@words}.\n"
-}
+fn Warning.line(self, at: Size, hop: Hop) -> Text { "{hop.label(at)} {@words}.\n" }
