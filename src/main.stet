@@ -36,9 +36,9 @@ type Failure = bad_input(LogLine) | lost_output(LogLine)
 
 // Every region that a hop is in goes to the model with the samples that were read for it.
 claim before climate.of(kept) {
-  any read<Route> returned planned {
+  any read<Route> returned route {
     any read<Samples> returned samples {
-      every hop in planned.hops {
+      every hop in route.hops {
         identical(kept.regions.get(hop.region), samples.regions.get(hop.region))
       }
     }
@@ -48,11 +48,11 @@ claim before climate.of(kept) {
 // What's assessed is the route that was read, with all of its hops in order and its own budget, at
 // the overlap on the command line.
 claim before budget.assess(sites, allowed, overlap) {
-  any read<Route> returned planned {
+  any read<Route> returned route {
     any climate.of returned rain {
       any cli.read<Options> returned options {
-        allowed == planned.budget_s
-          and are_sites_of(sites, planned.hops, rain)
+        allowed == route.budget_s
+          and are_sites_of(sites, route.hops, rain)
           and overlap == (options.overlap else 0)
       }
     }
@@ -62,12 +62,12 @@ claim before budget.assess(sites, allowed, overlap) {
 // The same goes for what's planned, which is held to the limit on the command line, and is
 // never planned with an overlap.
 claim before plan.make(hops, sites, allowed, max_cost) {
-  any read<Route> returned planned {
+  any read<Route> returned route {
     any climate.of returned rain {
       any cli.read<Options> returned options {
-        hops == planned.hops
-          and allowed == planned.budget_s
-          and are_sites_of(sites, planned.hops, rain)
+        hops == route.hops
+          and allowed == route.budget_s
+          and are_sites_of(sites, route.hops, rain)
           and max_cost == options.max_cost
           and options.overlap is none
       }
@@ -78,12 +78,12 @@ claim before plan.make(hops, sites, allowed, max_cost) {
 // Nothing is written until that's done and the upgrades have been checked. Then it's the report of
 // that plan with --plan, and of that assessment without it.
 claim before io.write_stdout(written) {
-  any read<Route> returned planned {
-    upgrade.check_all(planned.hops) returned _ and any cli.read<Options> returned options {
+  any read<Route> returned route {
+    upgrade.check_all(route.hops) returned _ and any cli.read<Options> returned options {
       if options.plan {
-        any plan.make returned chosen { written == plan_report.text(planned, chosen).bytes }
+        any plan.make returned chosen { written == plan_report.text(route, chosen).bytes }
       } else {
-        any budget.assess returned assessment { written == report.text(planned, assessment).bytes }
+        any budget.assess returned assessment { written == report.text(route, assessment).bytes }
       }
     }
   }
@@ -93,39 +93,38 @@ claim before io.write_stdout(written) {
 claim never uses fade_model.FadeModel except [climate.of]
 claim never uses Stdout except [io.write_stdout, cli.read, cli.report]
 
-fn read<T: Json + Owned>(file: cli.File) -> T {
+fn read<T: Json + Owned>(input: refusal.Input, file: cli.File) -> T {
   bytes = io.read(file.path()) catch e { fail Failure.bad_input("{e}") }
   json.decode_strict<T>(bytes) catch e {
-    fail Failure.bad_input("{file}: {refusal.message(e, bytes)}")
+    fail Failure.bad_input(refusal.bad_json(input, file, bytes, e))
   }
 }
 
 // Returns whether the route, as reported, is within its budget.
 fn run(options: Options) -> Bool {
-  planned = read<Route>(options.route)
-  upgrade.check_all(planned.hops) catch e {
-    place = "hops[{e.hop}].upgrades[{e.upgrade}].{e.fault.field}"
-    fail Failure.bad_input("{options.route}: {place}, in upgrade {e.name}: {e.fault.message}")
+  route = read<Route>(:route, options.route)
+  upgrade.check_all(route.hops) catch e {
+    fail Failure.bad_input(refusal.bad_upgrade(options.route, e))
   }
 
-  var samples = read<Samples>(options.samples)
+  var samples = read<Samples>(:samples, options.samples)
 
   // Asking the model about a region takes most of a run's time, so only the route's are kept.
-  on_route = Set.of(planned.hops.map(hop => hop.region))
+  on_route = Set.of(route.hops.map(hop => hop.region))
   samples.regions.retain((name, _) => on_route.has(name))
   rain = climate.of(samples)
-  sites = planned.sites(rain) catch UnknownRegion(e) {
-    fail Failure.bad_input("{options.samples} has no region {e.region}, which hop {e.hop} is in")
+  sites = route.sites(rain) catch UnknownRegion(e) {
+    fail Failure.bad_input(refusal.unknown_region(options.samples, e))
   }
 
   if options.plan {
-    chosen = plan.make(planned.hops, sites, planned.budget_s, options.max_cost)
-    print(plan_report.text(planned, chosen))
+    chosen = plan.make(route.hops, sites, route.budget_s, options.max_cost)
+    print(plan_report.text(route, chosen))
     return chosen.verdict is :within(_)
   }
 
-  assessment = budget.assess(sites, planned.budget_s, options.overlap else 0)
-  print(report.text(planned, assessment))
+  assessment = budget.assess(sites, route.budget_s, options.overlap else 0)
+  print(report.text(route, assessment))
   assessment.verdict is :within(_)
 }
 
