@@ -4,7 +4,7 @@ import ./outage { Margin, Margins, Overlap, hundredths_down, hundredths_left }
 import ./route { Exposure, Site }
 import ./verdict { Verdict, is_verdict_on }
 import ./warning { Warning }
-import ./year { Seconds }
+import ./year { Seconds, seconds_in_year }
 
 pub data Assessment {
   hops: List<Seconds>,
@@ -82,7 +82,7 @@ pub fn assess(hops: [Site], budget: Seconds, overlap: Overlap = 0) -> Assessment
 
 // `others` is the unavailability of each of the other hops.
 fn remedy_for(hop: Exposure, others: [Seconds], budget: Seconds, overlap: Overlap) -> Remedy {
-  require budget < 31_536_000  // No route is over a budget of a year.
+  require budget < seconds_in_year  // No route is over a budget of a year.
 
   claim is_right(result, hop, others, budget, overlap)
 
@@ -234,7 +234,7 @@ proof fn within_if_it_can_spend(
   budget: Seconds,
   overlap: Overlap,
 ) {
-  require at < figures.size, budget < 31_536_000, outage.of_route(figures, overlap) returns _
+  require at < figures.size, budget < seconds_in_year, outage.of_route(figures, overlap) returns _
 
   claim (outage.of_route(figures, overlap) <= budget)
     == can_spend(figures[at].units, figures[..at] + figures[at + 1..], budget, overlap)

@@ -1,5 +1,5 @@
 // The rules for unavailability, on exact numbers.
-import ./year { Micros, Seconds, micros_in_year }
+import ./year { Micros, Seconds, at_most_a_year, micros_in_year }
 
 pub type Db = Decimal(2)
 pub type Margin = Db where it >= 0, "can't be negative"
@@ -20,7 +20,7 @@ spec fn micros_down(fades: [Fade], margins: Margins) -> Int {
 
 // That time to the nearest hundredth of a second, and at most a year.
 pub spec fn hundredths_down(fades: [Fade], margins: Margins) -> Int {
-  (min(micros_down(fades, margins), 31_536_000_000_000) + 5000) / 10_000
+  at_most_a_year((micros_down(fades, margins) + 5000) / 10_000)
 }
 
 // A hop's expected unavailability in a year.
@@ -67,16 +67,16 @@ pub spec fn hundredths_left(sum: Int, overlap: Overlap) -> Int {
 // year.
 pub fn of_route(hops: [Seconds], overlap: Overlap = 0) -> Seconds {
   spec all = hops.sum(hop => hop.units)
-  spec left = min(hundredths_left(all, overlap), 3_153_600_000)
+  spec left = at_most_a_year(hundredths_left(all, overlap))
 
   // It's what's left of the sum, unless the worst hop's is more.
   claim result.units >= left and (result.units == left or hops.has(result))
-  claim if overlap == 0 { result.units == min(all, 3_153_600_000) }
+  claim if overlap == 0 { result.units == at_most_a_year(all) }
   claim every hop in hops { result >= hop }
   claim result.units <= all
 
   sum = hops.sum(hop => hop.units)
   counted_twice = sum * overlap / 100  // This rounds down, so what's left rounds up.
   worst: Seconds = hops.max() else 0
-  max(Seconds.units(min(sum - counted_twice, 3_153_600_000)), worst)
+  max(Seconds.units(year.cap(sum - counted_twice)), worst)
 }

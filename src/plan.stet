@@ -9,7 +9,7 @@ import ./search { Choice, Menu, Money, Offer, cost_of, is_best, is_enough, total
 import ./upgrade { edited, legs_are_edited_hops }
 import ./verdict { Verdict, is_verdict_on }
 import ./warning { Warning }
-import ./year { Seconds }
+import ./year { Seconds, at_most_a_year }
 
 pub data Plan {
   hops_now: List<Seconds>,

@@ -4,7 +4,7 @@ part of plan
 proof fn beats_buying_nothing(plan: [Choice], menus: [Menu], budget: Seconds, max_cost: Money?) {
   require is_best(plan, menus, budget, max_cost)
 
-  spec now = min(menus.sum(menu => menu.now.units), 3_153_600_000)
+  spec now = at_most_a_year(menus.sum(menu => menu.now.units))
   claim total_of(plan) <= now
   claim if total_of(plan) == now or now <= budget.units { cost_of(plan) == 0 }
 
@@ -31,7 +31,7 @@ proof fn adds_up(
     figures[i].units == hundredths_down(site.exposure().fades, site.margins)
   }
 
-  claim min(figures.sum(seconds => seconds.units), 3_153_600_000) == total_of(choices)
+  claim at_most_a_year(figures.sum(seconds => seconds.units)) == total_of(choices)
 
   if hops.size > 0 {
     last = hops.size - 1
@@ -51,7 +51,7 @@ proof fn adds_up(
       prove bought.legs(sites[last]) == edited_sites[start..]
       prove bought.seconds_at(sites[last]) returns _
       prove choices[last].seconds == bought.seconds_at(sites[last])
-      prove min(figures[start..].sum(seconds => seconds.units), 3_153_600_000)
+      prove at_most_a_year(figures[start..].sum(seconds => seconds.units))
         == choices[last].seconds.units
     }
   }

@@ -6,7 +6,7 @@
 part search_proof
 
 import ./upgrade { Cost }
-import ./year { Seconds }
+import ./year { Seconds, at_most_a_year }
 
 pub type Money = Int where it >= 0, "can't be negative"
 
@@ -47,7 +47,7 @@ pub spec fn cost_of(plan: [Choice]) -> Int { plan.sum(choice => choice.cost) }
 pub spec fn sum_of(plan: [Choice]) -> Int { plan.sum(choice => choice.seconds.units) }
 
 // The route total as the report shows it, in hundredths of a second.
-pub spec fn total_of(plan: [Choice]) -> Int { min(sum_of(plan), 3_153_600_000) }
+pub spec fn total_of(plan: [Choice]) -> Int { at_most_a_year(sum_of(plan)) }
 
 pub spec fn is_allowed(plan: [Choice], max_cost: Money?) -> Bool {
   max_cost is not some(most) or cost_of(plan) <= most
@@ -191,7 +191,7 @@ fn best_pick(menu: Menu, saved_later: [Int], money: Money) -> (Pick, Int) {
 fn Savings.total_with(self, money: Money) -> Int {
   claim result == least_total(self, money)
 
-  min(@now - for_money(@saved, money), year.seconds_in_year * 100)
+  year.cap(@now - for_money(@saved, money))
 }
 
 // The least money that brings the route total down to `goal`, if any does.

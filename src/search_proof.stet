@@ -73,7 +73,7 @@ spec fn is_solved(savings: Savings, menus: [Menu]) -> Bool {
 }
 
 spec fn least_total(savings: Savings, money: Int) -> Int {
-  min(savings.now - saved_with(savings.saved, money), 3_153_600_000)
+  at_most_a_year(savings.now - saved_with(savings.saved, money))
 }
 
 spec fn is_cheapest(found: Money?, savings: Savings, goal: Int) -> Bool {

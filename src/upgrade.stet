@@ -4,7 +4,7 @@ import ./bands { FallbackGhz, Length, Link, Share }
 import ./climate { Climate }
 import ./outage { Margin, Margins, hundredths_down }
 import ./route { Hop, Site, are_sites_of, is_site_of }
-import ./year { Seconds }
+import ./year { Seconds, at_most_a_year }
 
 // What an upgrade leaves out stays as its hop has it.
 pub data Upgrade {
@@ -65,10 +65,8 @@ fn Upgrade.fault(self, hop_length: Length, earlier: [Upgrade]) -> Fault? {
 
 // The hop's unavailability with this upgrade. Its legs add up just as a route's hops do.
 pub fn Upgrade.seconds_at(self, site: Site) -> Seconds {
-  claim result.units == min(
-    @legs(site).sum(leg => hundredths_down(leg.exposure().fades, leg.margins)),
-    3_153_600_000,
-  )
+  claim result.units
+    == at_most_a_year(@legs(site).sum(leg => hundredths_down(leg.exposure().fades, leg.margins)))
 
   outage.of_route(@legs(site).map(leg => outage.of_hop(leg.exposure().fades, leg.margins)))
 }
