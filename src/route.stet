@@ -10,10 +10,9 @@ import ./year { Seconds }
 // The route file.
 pub data Route is Json { budget_s: Seconds, hops: Hops }
 
-pub type Hops = SomeHops
-  where it.count(hop => hop.upgrades.size > 0) <= 50, "must have at most 50 hops that list upgrades"
-
-pub type SomeHops = List<Hop> where it.size > 0, "must have at least one hop"
+pub type Hops = List<Hop>
+  where it.size > 0, "must have at least one hop",
+    it.count(hop => hop.upgrades.size > 0) <= 50, "must have at most 50 hops that list upgrades"
 
 pub data Hop is Json {
   name: Text,
