@@ -1,6 +1,7 @@
 // How much margin each of a hop's two bands needs to ride out rain of a given depth.
-import ./climate { Depth, Rain }
+import ./climate { Rain }
 import ./outage { Db, Fade, Margin, Margins }
+import ./samples_file { Depth }
 
 // The limit is far beyond any line of sight.
 pub type Length = Decimal(3) where 0 < it <= 1000, "must be above 0 and at most 1000"

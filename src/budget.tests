@@ -1,5 +1,6 @@
 import ./bands { Link }
-import ./climate { DbPerKm, Rain }
+import ./climate { Rain }
+import ./samples_file { DbPerKm }
 
 const one_km = Link { length: 1, fallback_ghz: 18, surviving_share: 0 }
 

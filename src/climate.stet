@@ -1,28 +1,7 @@
 // Turns sample fade events into the time that each rain region spends in long fades of each depth.
-import json { Json }
 import ./fade_model { FadeModel, FitDepth, Tables }
+import ./samples_file { Depth, Region, Samples, long_fade_seconds, long_fades }
 import ./year { Micros, micros_in_year, seconds_in_year }
-
-// A fade has to last this many seconds to count as unavailability.
-const long_fade_seconds = 10.0
-
-// The file of sample events.
-pub data Samples is Json { regions: Map<Text, Region> }
-pub data Region is Json { years: Years, events: List<Event> }
-pub data Event is Json { depth_db_per_km: MeasuredDepth, duration_s: MeasuredSeconds }
-
-// The span of a region's records. A calendar year here would spread its fades over two millennia.
-pub type Years = F64
-  where 0.0 < it <= F64.max_value(), "must be above 0",
-    not (1900.0 <= it <= 2100.0 and it == it.floor()),
-    "looks like a calendar year, but must be the number of years that were observed"
-
-pub type MeasuredDepth = F64 where 0.0 <= it <= 1000.0, "must be 0 to 1000"
-pub type MeasuredSeconds = F64 where 0.0 <= it <= F64(seconds_in_year), "must be 0 to a year"
-
-// A fade's depth at 80 GHz, in dB for each km of path. The heaviest rain is far below the limit.
-pub type Depth = DbPerKm where 0 <= it <= 1000
-pub type DbPerKm = Decimal(9)
 
 // The time expected each year in fades of one depth that last ten seconds or longer.
 pub data Rain { depth: Depth, yearly: Micros }
@@ -180,10 +159,6 @@ fn Part.time_in(self, fit_seconds: F64) -> Micros {
   micros.round().to_int(0, micros_in_year) else panic("the model's rate and shares aren't negative")
 }
 
-fn long_fades(region: Region) -> List<Event> {
-  region.events.filter(event => event.duration_s >= long_fade_seconds)
-}
-
 // Short fades are left out of the fit, and not only out of the total. They would widen the fitted
 // distribution, and so add to its long fades.
 fn long_fade_sample(name: Str, region: Region) -> fade_model.Sample {
@@ -196,13 +171,6 @@ fn long_fade_sample(name: Str, region: Region) -> fade_model.Sample {
   })
 
   fade_model.Sample { region: name, years: region.years, events }
-}
-
-// Any further digits are dropped, since rounding up could take down a band that covers the fade.
-fn Event.depth(self) -> Depth {
-  claim DbPerKm.from_float(@depth_db_per_km, :down) == result
-
-  DbPerKm.from_float(@depth_db_per_km, :down) else panic("a depth is at most 1000")
 }
 
 // Fades whose depths round up to the same tenth of a dB per km share one fit.

@@ -1,4 +1,5 @@
 import random
+import ./samples_file { Event, MeasuredDepth, MeasuredSeconds, Years }
 
 // The rain of a region whose events are (depth, seconds) pairs.
 fn rain_of(events: [(MeasuredDepth, MeasuredSeconds)], years: Years = 1.0) -> List<Rain> {
@@ -18,19 +19,6 @@ test "a fade counts from exactly ten seconds" {
 test "time is averaged over the years that the sample spans" {
   expect rain_of([(8.0, 600.0), (2.0, 30.0), (8.0, 600.0)], years: 4.0)
     == [Rain { depth: 2, yearly: 7_500_000 }, Rain { depth: 8, yearly: 300_000_000 }]
-}
-
-test "a span is refused just if it's a whole number from 1900 to 2100, however it's written" {
-  // These regions come before and after the one that's tried.
-  good = `{"years": 1, "events": []}`
-  for whole in 1..=10_000 {
-    for ending in ["", ".0", "00e-2", ".01", ".999999"] {
-      tried = good.replace("1", "{whole}{ending}")
-      source = "\{\"regions\": \{\"J\": {good}, \"K\": {tried}, \"L\": {good}}}"
-      is_calendar_year = 1900 <= whole <= 2100 and ending != ".01" and ending != ".999999"
-      expect (json.try_decode<Samples>(source) is none) == is_calendar_year
-    }
-  }
 }
 
 test "depths keep nine places, and lengths are rounded up to three digits" {

@@ -6,7 +6,7 @@ import cli
 import io
 import json { Json }
 import ./budget
-import ./climate { Samples }
+import ./climate
 import ./fade_model
 import ./outage { Overlap }
 import ./plan
@@ -14,6 +14,7 @@ import ./plan_report
 import ./refusal
 import ./report
 import ./route { Route, UnknownRegion, are_sites_of }
+import ./samples_file { Samples }
 import ./search { Money }
 import ./upgrade
 

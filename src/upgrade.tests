@@ -1,4 +1,5 @@
-import ./climate { DbPerKm, Rain }
+import ./climate { Rain }
+import ./samples_file { DbPerKm }
 
 const no_change = Upgrade {
   name: "",
