@@ -1,7 +1,8 @@
 // Turns sample fade events into the time that each rain region spends in long fades of each depth.
+import ./durations { asked_durations, yearly_seconds }
 import ./fade_model { FadeModel, FitDepth, Tables }
-import ./samples_file { Depth, Region, Samples, long_fade_seconds, long_fades }
-import ./year { Micros, micros_in_year, seconds_in_year }
+import ./samples_file { Depth, Region, Samples, long_fades }
+import ./year { Micros, micros_in_year }
 
 // The time expected each year in fades of one depth that last ten seconds or longer.
 pub data Rain { depth: Depth, yearly: Micros }
@@ -176,41 +177,4 @@ fn long_fade_sample(name: Str, region: Region) -> fade_model.Sample {
 // Fades whose depths round up to the same tenth of a dB per km share one fit.
 fn fit_depth(depth: Depth) -> FitDepth {
   fade_model.Tenths.from_decimal(depth, :up) else panic("a depth is at most 1000")
-}
-
-// The lengths that a fade can be counted as, in seconds. A fade is rounded up to the next one.
-const counted_lengths: List<F64> = three_digit_lengths() + tail_lengths()
-
-// Each number with three significant digits, from ten seconds until a year is covered.
-fn three_digit_lengths() -> List<F64> {
-  var lengths = List<F64>(), tenths = 100, step = 1
-  loop {
-    lengths.push(F64(tenths) / 10.0)
-    if tenths >= seconds_in_year * 10 { return lengths }
-    if tenths == 1000 * step { step *= 10 }
-    tenths += step
-  }
-}
-
-// A wide fit puts some of its sample's time in very rare fades of over a year. Stopping at a year
-// would lose that time, so the lengths go on until the widest fit has next to none left. Each is a
-// quarter more than the last, since rounding up by a larger step adds more than NOTES.md's 17%.
-fn tail_lengths() -> List<F64> {
-  List.filled_by(250, i => F64(seconds_in_year) * F64(1.25).powi(i + 1))
-}
-
-// A fade counts for at least `counted_lengths[i]` if it outlasts `asked_durations[i]`. The first is
-// just under ten seconds, so that a fade of exactly ten counts, and no shorter one does.
-const asked_durations: List<F64> =
-  [long_fade_seconds.nextafter(0.0)] + counted_lengths[..counted_lengths.size - 1]
-
-// `fades` is the model's answer for `asked_durations`.
-fn yearly_seconds(fades: fade_model.Fades) -> F64 {
-  var mean_seconds = 0.0, previous = 0.0
-  for i, length in counted_lengths {
-    mean_seconds += fades.shares[i] * (length - previous)
-    previous = length
-  }
-
-  fades.per_year * mean_seconds
 }

@@ -21,7 +21,7 @@ test "time is averaged over the years that the sample spans" {
     == [Rain { depth: 2, yearly: 7_500_000 }, Rain { depth: 8, yearly: 300_000_000 }]
 }
 
-test "depths keep nine places, and lengths are rounded up to three digits" {
+test "depths keep nine places, and durations are rounded up to three digits" {
   expect rain_of([(0.1, 12.31), (7.21, 1001.0)])
     == [Rain { depth: 0.1, yearly: 12_400_000 }, Rain { depth: 7.21, yearly: 1_010_000_000 }]
   expect rain_of([(20.0 / 3.0, 10.0)]) == [Rain { depth: 6.666666666, yearly: 10_000_000 }]
@@ -37,15 +37,6 @@ test "depths within a tenth share one fit, and divide its time as they were meas
 test "no depth takes more than the year" {
   expect rain_of([(5.0, 31_536_000.0)], years: each(1.0, 0.5, 1e-320))
     == [Rain { depth: 5, yearly: micros_in_year }]
-}
-
-test "the short fades that a model predicts add nothing" {
-  var shares = List.filled(asked_durations.size, 0.0)
-  expect yearly_seconds(fade_model.Fades { per_year: 100.0, shares }) == 0.0
-
-  // A quarter last ten seconds, and the rest are shorter.
-  shares[0] = 0.25
-  expect yearly_seconds(fade_model.Fades { per_year: 100.0, shares }) == 250.0
 }
 
 test "a log-normal sample's long fades keep their total time" {
@@ -106,7 +97,8 @@ test "the fit stays near the time that was measured" (first: LongSeconds, rest: 
   expect measured - 0.001 <= F64(rain.yearly) / 1e4 <= measured * 1.17
 }
 
-// Fades last this many times ten seconds, so these span all of the lengths that a sample may have.
+// Fades last this many times ten seconds, so these span all of the durations that a sample may
+// have.
 type Doublings = Int where 0 <= it <= 21
 type Repeats = Int where 1 <= it <= 200
 

@@ -17,7 +17,7 @@ test "the shares follow the fitted log-normal" {
   expect fades.shares[3] < 1e-100
 }
 
-test "fades of one length are all predicted to last that long" {
+test "fades of one duration are all predicted to last that long" {
   tables = fit_one_depth(List.filled(each(1, 3, 7), 60.1))
   expect tables.fades("K", 5, [60.0, 60.1, 60.2]).shares == [1.0, 0.0, 0.0]
 }
