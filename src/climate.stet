@@ -1,8 +1,9 @@
 // Turns sample fade events into the time that each rain region spends in long fades of each depth.
+import ./depths { Part, are_depths_of, fit_depth, parts_of }
 import ./durations { asked_durations, yearly_seconds }
 import ./fade_model { FadeModel, FitDepth, Tables }
 import ./samples_file { Depth, Region, Samples, long_fades }
-import ./year { Micros, micros_in_year }
+import ./year { Micros }
 
 // The time expected each year in fades of one depth that last ten seconds or longer.
 pub data Rain { depth: Depth, yearly: Micros }
@@ -60,16 +61,6 @@ spec fn is_sample_of(sample: fade_model.Sample, name: Str, region: Region) -> Bo
     }
 }
 
-// The depth of each of the region's long fades is there once, shallowest first, and no other is.
-spec fn are_depths_of(depths: [Depth], region: Region) -> Bool {
-  opaque
-
-  long = region.events.filter(event => event.duration_s >= 10.0)
-  (every i in 1..depths.size { depths[i - 1] < depths[i] })
-    and (every event in long { depths.has(event.depth()) })
-    and (every depth in depths { long.any(event => event.depth() == depth) })
-}
-
 // Each rain's time is its own part of the model's answer for this region and that depth's fit.
 spec fn was_answered(name: Str, parts: [Part], rains: [Rain]) -> Bool {
   rains.size == parts.size and every i, part in parts {
@@ -124,57 +115,15 @@ fn rain_in(name: Str, region: Region, tables: Tables) -> List<Rain> {
   rains
 }
 
-// A measured depth, and its fraction of the time in all the long fades that share its fit. A margin
-// may fall between two such depths, so each has to be set against it separately.
-data Part { depth: Depth, fraction: F64 }
-
-fn parts_of(region: Region) -> List<Part> {
-  claim are_depths_of(result.map(part => part.depth), region)
-
-  var at_depth = Map<Depth, F64>(), in_fit = Map<FitDepth, F64>()
-  for event in long_fades(region) {
-    depth = event.depth()
-    at_depth.get_or_insert(depth, 0.0) += event.duration_s
-    in_fit.get_or_insert(fit_depth(depth), 0.0) += event.duration_s
-  }
-
-  measured_depths(region).map(depth => {
-    seconds = at_depth.get(depth) else panic("a fade has this depth")
-    fit_seconds = in_fit.get(fit_depth(depth)) else panic("a fade has this depth")
-    Part { depth, fraction: seconds / fit_seconds }
-  })
-}
-
-fn measured_depths(region: Region) -> List<Depth> {
-  claim are_depths_of(result, region)
-
-  var depths = long_fades(region).map(event => event.depth())
-  depths.sort()
-  depths.dedup()
-  depths
-}
-
-// Samples can add up to more than the years that they span, but a year holds only so much.
-fn Part.time_in(self, fit_seconds: F64) -> Micros {
-  micros = min(fit_seconds * @fraction * 1e6, F64(micros_in_year))
-  micros.round().to_int(0, micros_in_year) else panic("the model's rate and shares aren't negative")
-}
-
 // Short fades are left out of the fit, and not only out of the total. They would widen the fitted
 // distribution, and so add to its long fades.
 fn long_fade_sample(name: Str, region: Region) -> fade_model.Sample {
   claim every event in result.events { event.seconds >= 10.0 }
   claim is_sample_of(result, name, region)
-  claim result.events.size == region.events.count(event => event.duration_s >= 10.0)
 
   events = long_fades(region).map(event => {
     fade_model.Event { depth: fit_depth(event.depth()), seconds: event.duration_s }
   })
 
   fade_model.Sample { region: name, years: region.years, events }
-}
-
-// Fades whose depths round up to the same tenth of a dB per km share one fit.
-fn fit_depth(depth: Depth) -> FitDepth {
-  fade_model.Tenths.from_decimal(depth, :up) else panic("a depth is at most 1000")
 }

@@ -1,5 +1,6 @@
 import random
 import ./samples_file { Event, MeasuredDepth, MeasuredSeconds, Years }
+import ./year { micros_in_year }
 
 // The rain of a region whose events are (depth, seconds) pairs.
 fn rain_of(events: [(MeasuredDepth, MeasuredSeconds)], years: Years = 1.0) -> List<Rain> {
