@@ -1,35 +1,67 @@
 # Hybrid Link Outage Budget
 
-Works out how many seconds a year rain takes down a route of 80 GHz (E-band) hops, each backed by a
-lower-band radio, and sets that against the operator's budget. Only fades of ten seconds or longer
-count. A Python model, src/fade_durations.py, fits a log-normal distribution to the durations of your
-sample fades, for each rain region and each tenth of a dB/km of depth. With `--plan`, it says which
-of the upgrades that you list to buy. With `--overlap`, it allows for storms that take down several
-hops at once.
+This command is for planners of backhaul radio routes, where each 80 GHz (E-band) hop has a lower-band
+radio to fall back on. It works out how many seconds a year rain takes the route down, and sets that
+against the operator's budget. If the route is over, it says which hop to mend and what margin to
+build. It can also choose which upgrades to buy.
+
+A hop is down only while both of its bands are, and only fades of ten seconds or longer count. The rain
+comes from sample fades that you supply. A Python model, src/fade_durations.py, fits a log-normal
+distribution to their durations, for each rain region and each tenth of a dB/km of depth.
 
 ## Running it
-Building takes Python 3.11 or later and a C compiler. Keep the folder main.foreign beside the program.
+You need Python 3.11 or later and a C compiler to build it. If you move the program, keep the folder
+main.foreign beside it. Save this route as route.json:
+
+    {"budget_s": 200, "hops": [
+      {"name": "Harbor", "length_km": 2, "region": "coast",
+       "eband_margin_db": 32, "fallback_margin_db": 8, "fallback_share": 0.2},
+      {"name": "Mill", "length_km": 3, "region": "coast",
+       "eband_margin_db": 29, "fallback_margin_db": 21, "fallback_share": 0.2}
+    ]}
+
+Save these samples as samples.json. They're made up, so plan with your own.
+
+    {"regions": {"coast": {"years": 1, "events": [
+      {"depth_db_per_km": 10, "duration_s": 600},
+      {"depth_db_per_km": 20, "duration_s": 180},
+      {"depth_db_per_km": 30, "duration_s": 30},
+      {"depth_db_per_km": 60, "duration_s": 9}
+    ]}}}
+
+Then build the program and run it:
 
     stet build
-    tmp/main example/route.json example/samples.json
+    tmp/main route.json samples.json
 
-    Hop  Name          Region   km  Down s/year  Of budget
-      1  Harbor-Ridge  coast   1.8        72.33      23.0%
-      2  Ridge-Mill    coast   4.2      1695.78     537.8%
-      3  Mill-Depot    inland    3        70.65      22.5%
-         Route                          1838.76     583.1%
+It prints this report, and exits with 1:
 
-    The route is over its budget of 315.36 s a year by 1523.40 s.
-    Hop 2 (Ridge-Mill) spends the most.
-    To bring the route within budget, cut this hop to 172.38 s. Either will do:
-      an E-band margin of 67.20 dB (now 26.00 dB)
-      a fallback margin of 28.57 dB (now 22.00 dB)
+    Hop  Name    Region  km  Down s/year  Of budget
+      1  Harbor  coast    2       210.00     105.0%
+      2  Mill    coast    3        30.00      15.0%
+         Route                    240.00     120.0%
 
-It exits with 0 if the route is within its budget, 1 if it's over, 2 for input that can't be used or
-a model that can't start, 3 if the report couldn't be written, and 101 if the model crashes or its
-answers fail their checks. `--max-cost` or `--overlap` is refused if it's given twice, even with the
-same value.
+    The route is over its budget of 200.00 s a year by 40.00 s.
+    Hop 1 (Harbor) spends the most.
+    To bring the route within budget, cut this hop to 170.00 s. Either will do:
+      an E-band margin of 40.00 dB (now 32.00 dB)
+      a fallback margin of 8.92 dB (now 8.00 dB)
 
+The fade of 10 dB/km takes neither hop down, and the one of 9 s is too short to count. "Of budget" is
+rounded up, to 0.1%.
+
+The advice is for the worst hop. Its target is the most that it can spend with the route within budget,
+or an equal share of the budget if even 0.00 s wouldn't do.
+
+| Exit code | Meaning |
+|-|-|
+| 0 | The route is within its budget. |
+| 1 | The route is over its budget. |
+| 2 | The input can't be used, or the model can't start. Giving `--max-cost` or `--overlap` twice is refused too, even with the same value. |
+| 3 | The report couldn't be written. |
+| 101 | The model crashed, or its answers failed their checks. |
+
+## The two files
 **The route** has `budget_s`, the seconds of unavailability allowed each year, and a list of `hops`:
 
 | Field | Meaning |
@@ -44,8 +76,8 @@ same value.
 | `upgrades` | Up to 10 alternatives for `--plan`, on up to 50 hops. It may be left out |
 
 **The samples** have `regions`, each with the `years` that were observed and a list of `events`. An
-event is one fade, with its `depth_db_per_km` at 80 GHz and its `duration_s`. The example's events are
-made up, so plan with your own. NOTES.md has the radio assumptions.
+event is one fade, with its `depth_db_per_km` at 80 GHz and its `duration_s`. NOTES.md has the radio
+assumptions.
 
 `years` must be above 0. A whole number from 1900 to 2100 looks like a calendar year, and is refused,
 even in a region that no hop is in. If your pooled records do span that long, add a fraction, as in
@@ -64,6 +96,10 @@ that's advised gets the second too, if either advised margin would leave it at 0
 change the exit code.
 
 ## Storms that take down several hops
+A route's total is usually the sum of its hops, up to a year. That's the worst case, in which no two are
+ever down at once. `--overlap` allows for storms that they share. Here it's used on the larger route in
+example/:
+
     tmp/main --overlap 5 example/route.json example/samples.json
 
     Hop  Name          Region   km  Down s/year  Of budget
@@ -84,11 +120,12 @@ left is rounded up to 0.01 s and held to a year. **The total never goes below th
 the route is down whenever that hop is. So with `--overlap 30`, this route's is 1695.78 s.
 
 The hops' rows don't change. The verdict, the exit code and the advice follow the new total, and the
-usual one is given too if it's higher. The hop is cut to the most that it can spend at the same
-overlap, or to an equal share of the budget if even 0.00 s wouldn't do. Plans are for the worst case,
-so `--overlap` can't be used with `--plan`.
+usual one is given too if it's higher. Plans are for the worst case, so `--overlap` can't be used
+with `--plan`.
 
 ## Planning upgrades
+A hop may list upgrades, as two of those in example/route.json do. `--plan` says which to buy:
+
     tmp/main --plan example/route.json example/samples.json
 
     Hop  Name          Upgrade       Cost  Now s/year  Planned s/year
@@ -112,84 +149,63 @@ tie, the first hop where they differ is left alone, or else gets the upgrade tha
 | `eband_margin_db`, `fallback_margin_db`, `fallback_share`, `fallback_ghz` | As in a hop. What's left out stays as the hop has it, but `fallback_ghz` needs `fallback_margin_db` too |
 | `legs_km` | Optional, for relay sites: two to four lengths that add up to at least the hop's. Each leg is judged as a hop of its own, and the hop's figure is their sum, up to a year |
 
-A route with a bad upgrade is refused, with or without `--plan`. Fifty hops with ten upgrades each
-take about 2 s and 170 MB at the highest costs. Each leg also takes as long as a hop does, so if all
-500 upgrades have four legs, in a region with 100,000 different depths, it's about 30 s.
+A route with a bad upgrade is refused, with or without `--plan`.
+
+## Limits
+- **A fit can overstate a lopsided sample.** So recording one more fade can lower a total. And fades
+  that a margin covers can raise the total, if they share a fit with one that it doesn't cover.
+- **Each region that the route uses adds to a run's time,** by about 1.5 ms for each tenth of a dB/km
+  that has a long fade.
+- **A plan on a very large sample can take minutes,** unless the depths are rounded, as to 0.01 dB/km.
+  Fifty hops with ten upgrades each take about 2 s and 170 MB on a small sample, at the highest costs.
+  If all 500 upgrades have four legs, in a region with 100,000 different depths, it's about 30 s.
 
 ## How sure it is
-The proofs start from the command line, the route and the samples as they were read, and are about
-runs that finish. They take the model's answers as given, so they don't show that a figure matches
-real rain. The rules about running again assume that the model answers as it did the first time.
+The rules that turn the model's answers into a verdict, advice and a plan are proved. The model itself
+is only tested, and nothing here shows that a figure matches real rain.
 
-**Proved**
+### Proved
+The proofs are about runs that finish. They start from the command line and the files as they were
+read, and take the model's answers as given. Those about a second run assume that it answers the same.
 
-Each hop:
-- The model is given each of the route's regions with its own years, and all of its fades of ten
-  seconds or longer. It's never given a shorter fade. That short fades add nothing in the later steps
-  is only tested.
-- A hop meets each depth of long fade in its own region's samples once, to nine decimal places. The
-  time at that depth comes from the model's answer for the same region and tenth of a dB/km.
-- The E-band loses the depth times the hop's length. The fallback's loss is worked out for the hop's
-  own band and length, and its share of traffic uses margin as the table above says.
-- A hop's total is the time in the fades that take down both bands, each against its own margin, to
-  the nearest 0.01 s. It's between zero and a year, and more margin never raises it.
+- **The samples.** The model is given all of a region's fades of ten seconds or longer, and never a
+  shorter one. A hop meets each depth of long fade in its own region once.
+- **A hop.** Its figure is the time in the fades that take down both bands, given its own length,
+  fallback band, share and margins. It's between zero and a year, and more margin never raises it.
+- **The route.** Its total is worked out as this page says. It's never below the worst hop's figure,
+  and never above the sum of the hops.
+- **The verdict.** The report says "within" just if the total is at most the budget, and once it's
+  written, the exit code agrees. With `--plan`, both follow the planned total.
+- **The advice.** A route that's over gets the target described above, and the least margin on each
+  band that meets it. If that's said to bring the route within budget, it does when you build it and
+  run again at the same overlap. If you're told that no margin on the hop is enough, none is.
+- **A plan.** No allowed choice of upgrades beats it, and it never costs more than `--max-cost`. If you
+  edit the route to match it and run again with no options, you get the planned total and verdict. If
+  it's over budget, the cost that would be enough is exact, and so is the finding that none would be.
+- **The warnings.** The hops that get each warning are just those described above, and each warning
+  has a line in the report or the plan.
 
-The route:
-- Its total is the sum of its hops less any overlap, rounded up and held to a year, or the worst hop's
-  if that's more. It's never above the sum. If hops tie for worst, the first is picked.
-- The line below the table says "within" if the total is at most the budget, and "over" if not. The
-  exit code is 0 or 1 to match. Once its command line is accepted, a run gives neither code unless
-  its report was written. With `--plan`, the line and the code follow the planned total.
-
-The advice, without `--plan`:
-- A route that's over budget gets a target for its worst hop, and the least margin on each band that
-  meets it. The target is the most that the hop can spend with the route within budget, or an equal
-  share of the budget if even 0.00 s wouldn't do.
-- If a margin is meant to bring the route within budget, it does when you build it and run again with
-  the same overlap. No smaller one would. If no margin on the hop is said to be enough, none is.
-
-A plan:
-- No allowed choice of your upgrades beats it, by the order above, ties included. It never costs more
-  than `--max-cost`, and buys nothing unless the route is over budget and the total falls.
-- If it's over budget, the cost of the cheapest plan within budget is exact. If none is found, there
-  is none.
-- If you edit the route to match it and run again without `--plan` or `--overlap`, you get the planned
-  total and verdict.
-- No plan is made with `--overlap`. No report or plan is written if an upgrade repeats a name in its
-  hop, sets a band without its margin, or has legs that add up to less than its hop.
-
-The warnings:
-- A hop whose figure is 0.00 s, or planned at that, has a warning. So does the advised hop if either
-  margin would leave it there, and no other hop does. It's "wasn't tested" just if the hop's region
-  has no fade of ten seconds or longer.
-- Each warning has a line in the last part of the report or the plan. The lines' wording and order,
-  and that there are no more of them, are only tested.
-
-**Checked on every answer from the model**
+### Checked on every answer from the model
 - Its duration shares lie between zero and one, and never rise. There's one for each duration that
   was asked about, and its rate of fades isn't negative.
 - Its list of a region's depths has each tenth of a dB/km with a long fade once, and no other.
 
-If a check fails, the program stops with exit code 101 and prints no report. test/broken_model.py
-breaks the model in each of these ways to show that. An answer that's wrong but passes isn't caught.
+If a check fails, the program stops with exit code 101 and prints no report. An answer that's wrong but
+passes isn't caught. So a faulty model that said that no fade ever comes would pass every route.
 
-**Only tested**
-- The fit, and turning its shares into seconds without counting any short fades that it predicts.
-  So are dividing that time among the depths that share the fit, and how near it stays to the time
-  that was measured.
-- That the model answers the same way on a second run.
-- The formula for the fallback's loss, a power law. Its coefficients are compared with the curves that
-  they're rounded from, but neither has been checked against the ITU's text.
-- Reading the command line and the files, that valid ones get a report, and what a refusal says. That
-  includes refusing a repeated option or a calendar year, and naming the region at fault.
-- The rest of the report or the plan: that the table, the advice, the verdict's figures and the lines
-  after them show the numbers and the upgrades that were worked out.
-- That without `--plan`, valid upgrades leave the report's text as it was.
+### Only tested
+- **The fit** is only tested, as are turning its shares into seconds, leaving out any short fades that
+  it predicts, and dividing its time among the depths that share it. So is that the model answers the
+  same on a second run.
+- **The fallback's loss** comes from a power law that's only tested. Its coefficients are compared with
+  the curves that they're rounded from, but neither has been checked against the ITU's text.
+- **Reading the command line and the files** is only tested. That includes accepting valid ones, and
+  what each refusal says.
+- **The printed text** is only tested, apart from the word "within" or "over" and that each warning has
+  a line. So it isn't proved that the figures shown are those that were worked out, or that listing
+  upgrades leaves the usual report's text alone.
 
-Besides examples, the hops' figures and the exit code are compared with a plain model on generated
-routes, the figures and the advice on generated fades at the edge of a margin, and the figures with a
-plain count on a route of 1000 hops. With an overlap, the total and the advice are compared with the
-plain model on generated routes, which are then rebuilt as advised and run again. Plans are compared
-with trying every plan on small generated routes, which are then edited to match and run again, and
-with an exact count on fifty hops of ten upgrades. The warnings are compared with the figures that are
-shown on generated routes, as they are and as advised. Refusals are tried on generated region names.
+Besides examples, the tests compare reports, overlaps, plans and warnings with a plain model on
+generated routes (src/plain_model.tests). The scripts in test/ run the built program on large inputs,
+and break the Python model to show that each check stops the run. To repeat all of this, run
+`stet prove --thorough` and then `stet test --thorough --scripts`.
