@@ -48,6 +48,13 @@ test "a second --max-cost is refused, so no plan costs more than either" with sc
   })
 }
 
+test "--plan may be given twice" with scenarios {
+  with_tool(() => {
+    route_json = three_hops_with_upgrades()
+    expect run_on("--plan --plan", route_json) == run_on("--plan", route_json)
+  })
+}
+
 test "an overlap must be a whole number from 0 to 90" with scenarios {
   with_tool(() => {
     for percent in ["91", "-1"] {
