@@ -161,8 +161,9 @@ A route with a bad upgrade is refused, with or without `--plan`.
   If all 500 upgrades have four legs, in a region with 100,000 different depths, it's about 30 s.
 
 ## How sure it is
-The rules that turn the model's answers into a verdict, advice and a plan are proved. The model itself
-is only tested, and nothing here shows that a figure matches real rain.
+How long fades of each depth last, and how much the fallback loses in them, are only tested. From those
+two, the totals, the verdict, the advice and the plan are proved to follow. Nothing here shows that a
+figure matches real rain.
 
 ### Proved
 The proofs are about runs that finish. They start from the command line and the files as they were
